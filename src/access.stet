@@ -1,0 +1,21 @@
+// Who may do what. A setter's routes are theirs alone. Handlers look inside rows only through these
+// functions, and don't test the caller themselves.
+
+import server/private_rows { Reader }
+import server/saved_state { Tx }
+
+// Who is asking. The field is private, so that handlers can't read a row themselves.
+pub check Viewer { reader: Reader }
+
+// Who a change is for, which a handler can't set. Use this inside a change, so that a proof of the
+// rules knows it too.
+pub fn writer_for(tx: Tx) -> Viewer {
+  claim result.reader.owner == tx.user_id
+
+  Viewer { reader: private_rows.read_as(tx.user_id) }
+}
+
+pub fn Viewer.setter(self) -> Str { @reader.owner }
+
+// The key of one of the viewer's entries.
+pub fn Viewer.key(self, id: Str) -> (Text, Text) { (@setter(), id) }

@@ -1,0 +1,36 @@
+// These tests break each rule in `State.rules` on purpose. The handlers never do, so nothing else
+// would notice if a rule were weakened or removed.
+
+// Returns whether the rules let `user_id` make this edit, starting from a State in which Ann has
+// one entry.
+fn is_allowed(user_id: Str, make_edit: fn(edit State)) -> Bool {
+  var before = State {}
+  save(edit before, "ann", "1", an_entry())
+  var after = copy before, tx = saved_state.fake_tx(user_id, Moment.epoch())
+  make_edit(edit after)
+  saved_state.run_rules(before, after, edit tx)
+  tx.broken_rule is none
+}
+
+fn an_entry() -> Entry { Entry { route: Route { name: "Arete", holds: [] } } }
+
+fn save(edit state: State, setter: Str, id: Str, entry: Entry) {
+  state.entries.put((setter, id), Private(setter, entry))
+}
+
+test "a setter can change only their own routes" {
+  expect is_allowed("ann", state => state.entries.remove(("ann", "1")))
+  expect not is_allowed("bo", state => state.entries.remove(("ann", "1")))
+  expect not is_allowed("bo", state => save(edit state, "ann", "2", an_entry()))
+}
+
+test "a route belongs to its setter" {
+  expect not is_allowed("bo", state => state.entries.put(("bo", "1"), Private("ann", an_entry())))
+}
+
+test "a removed member's routes are deleted, and nobody else's are" {
+  var state = State {}, tx = saved_state.fake_tx("ann", Moment.epoch())
+  for setter in ["ann", "bo"] { save(edit state, setter, "1", an_entry()) }
+  state.remove_member(edit tx, "ann")
+  expect state.entries.size() == 1 and state.entries.has(("bo", "1"))
+}
