@@ -15,6 +15,7 @@ import ./access
 import ./accounts
 import ./entries
 import ./state { database }
+import ./weeks
 
 // A saved route can only be read for its setter, once they've signed in or in a change that's made
 // for them. That takes this claim and those in access.stet.
@@ -23,6 +24,7 @@ claim never uses private_rows.read_as except [access.writer_for]
 fn add_routes(edit router: http.Router<Text>) {
   accounts.add_routes(edit router)
   entries.add_routes(edit router)
+  weeks.add_routes(edit router)
   router.health("/healthz", () => true)
 }
 

@@ -25,6 +25,21 @@ test "a route is saved once for each idempotency key, even across a crash" with 
   })
 }
 
+test "a week is shown once it has begun, and stays as it was" with scenarios {
+  with_server(() => {
+    first = anonymous().get("/weeks/current")
+    expect first.text_at("week") == "2027-03-01"
+    expect first.text_at("ends_at") == "2027-03-08T00:00:00.000Z"
+    for name in ["2027-03-08", "2027-02-23", "soon"] {
+      expect anonymous().get("/weeks/{name}").status() == 404
+    }
+
+    wait(7 * day)
+    expect anonymous().get("/weeks/current").text_at("week") == "2027-03-08"
+    expect anonymous().get("/weeks/2027-03-01").body == first.body
+  })
+}
+
 // The next tests find each handler by themselves, starting from this setter.
 fn set_up_setter(name: Str) -> Customer {
   (owner, spare) = (sign_up(name), log_in(name))
@@ -33,7 +48,7 @@ fn set_up_setter(name: Str) -> Customer {
 
 test "no setter can see or change another's data" with scenarios {
   set_time_limit(5m)
-  access_test.run(with_server, set_up_setter)
+  access_test.run(with_server, set_up_setter, [:shared("/weeks/*")])
 }
 
 // This fails if a generated request breaks a rule in state.stet, causes a panic or gets a 500.

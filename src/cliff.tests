@@ -1,0 +1,21 @@
+fn at(text: Str) -> Moment { time.parse(text) else panic("that's a time") }
+
+test "a week runs from Monday to Sunday" {
+  week = week_at(at("2027-03-07T23:59:59Z"))
+  expect "{week}" == "2027-03-01"
+  expect week_end(week) == at("2027-03-08T00:00:00Z")
+  expect "{week_at(week_end(week))}" == "2027-03-08"
+}
+
+test "none of a face's own holds is in weak rock, or crowds another" (week: Date) {
+  face = invent_brief(week).face
+  for hold in face.holds() {
+    expect face.weak_patches.all(p => hold.squared_distance(p.x, p.y) > p.radius * p.radius)
+    expect face.holds().count(other => hold.squared_distance(other.x, other.y) < 900) == 1
+  }
+}
+
+test "the next week has another face" {
+  now = at("2027-03-01T09:00:00Z")
+  expect invent_brief(week_at(now)).face != invent_brief(week_at(now + 168h)).face
+}

@@ -1,0 +1,33 @@
+const bare = Face {
+  start: Stance {
+    left_hand: jug(200, 130),
+    right_hand: jug(200, 130),
+    left_foot: Hold { x: 180, y: 0, kind: :ground },
+    right_foot: Hold { x: 220, y: 0, kind: :ground },
+  },
+  finish: jug(200, 770),
+  natural_holds: [],
+  weak_patches: [WeakPatch { x: 100, y: 400, radius: 50 }],
+  bands: [Band { from_y: 0, slope: :slab }, Band { from_y: 300, slope: :overhang }],
+}
+
+fn jug(x: Across, y: Up) -> Hold { Hold { x, y, kind: :jug } }
+
+test "a patch's rim is weak, and the rock just outside it is sound" {
+  expect bare.obstacle_to(jug(100, 400), []) == :weak_rock
+  expect bare.obstacle_to(jug(130, 440), []) == :weak_rock
+  expect bare.obstacle_to(jug(131, 440), []) is none
+}
+
+test "holds are at least 30 cm apart" {
+  expect bare.obstacle_to(jug(218, 154), bare.holds()) is none
+  expect bare.obstacle_to(jug(218, 153), bare.holds()) == :another_hold
+}
+
+test "the ground and the top are kept clear" {
+  expect bare.obstacle_to(jug(0, each(29, 741)), []) == :out_of_bounds
+  expect bare.obstacle_to(jug(0, each(30, 740)), []) is none
+}
+
+expect bare.slope_at(299) == :slab and bare.slope_at(300) == :overhang
+expect bare.holds().size == 4
