@@ -1,4 +1,5 @@
 // These tests run the real server on a simulated network, disk and clock.
+import json
 import server/access_test { Customer }
 import server/request_search
 import server/scenarios { TestClient, anonymous, as_user, day, kill, start, wait }
@@ -14,14 +15,39 @@ fn log_in(name: Str) -> TestClient {
     .with_login(anonymous().post("/login", "name={name}&password={name}+password", :form))
 }
 
+// A route with one hold, for the week in which every scene starts.
+fn one_hold_at(x: Int, y: Int) -> Text {
+  spot = json.object().put("x", x).put("y", y)
+  (hold, line) = ((copy spot).put("kind", "jug").finish(), spot.finish())
+  """
+    \{"week": "2027-03-01", "name": "Arete", "holds": [{hold}], "line": [{line}]}
+    """
+}
+
 test "a route is saved once for each idempotency key, even across a crash" with scenarios {
   with_server(() => {
     ann = sign_up("ann").with_header("idempotency-key", "k")
-    body = `{"name":"Arete","holds":[{"x":200,"y":180,"kind":"jug"}]}`
-    id = ann.post("/routes", body).text_at("id")
+    id = ann.post("/routes", one_hold_at(80, 170)).text_at("id")
     kill()
     start([])
-    expect ann.post("/routes", body).text_at("id") == id
+    expect ann.post("/routes", one_hold_at(80, 170)).text_at("id") == id
+  })
+}
+
+test "a route is refused with the reason, if it's in weak rock, off the face or late"
+    with scenarios {
+  with_server(() => {
+    ann = sign_up("ann")
+    week = ann.get("/weeks/current")
+    (x, y) = (week.int_at("face.weak_patches.0.x"), week.int_at("face.weak_patches.0.y"))
+    weak = ann.post("/routes", one_hold_at(x, y))
+    expect weak.status() == 422 and weak.text_at("error") == "weak_rock"
+    expect weak.text_at("message") == "holds[0] is in weak rock"
+    expect ann.post("/routes", one_hold_at(401, 170)).status() == 400
+
+    wait(7 * day)
+    late = log_in("ann").post("/routes", one_hold_at(80, 170))
+    expect late.status() == 409 and late.text_at("error") == "week_not_open"
   })
 }
 
@@ -43,6 +69,7 @@ test "a week is shown once it has begun, and stays as it was" with scenarios {
 // The next tests find each handler by themselves, starting from this setter.
 fn set_up_setter(name: Str) -> Customer {
   (owner, spare) = (sign_up(name), log_in(name))
+  expect owner.post("/routes", one_hold_at(80, 170).replace("Arete", name)).status() == 201
   Customer { people: [owner], leavers: [(spare, spare.new_request("POST", "/logout", ""))] }
 }
 

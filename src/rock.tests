@@ -1,17 +1,10 @@
+import ./fixtures { bare_face, jug }
+
 const bare = Face {
-  start: Stance {
-    left_hand: jug(200, 130),
-    right_hand: jug(200, 130),
-    left_foot: Hold { x: 180, y: 0, kind: :ground },
-    right_foot: Hold { x: 220, y: 0, kind: :ground },
-  },
-  finish: jug(200, 770),
-  natural_holds: [],
+  ..bare_face(770),
   weak_patches: [WeakPatch { x: 100, y: 400, radius: 50 }],
   bands: [Band { from_y: 0, slope: :slab }, Band { from_y: 300, slope: :overhang }],
 }
-
-fn jug(x: Across, y: Up) -> Hold { Hold { x, y, kind: :jug } }
 
 test "a patch's rim is weak, and the rock just outside it is sound" {
   expect bare.obstacle_to(jug(100, 400), []) == :weak_rock

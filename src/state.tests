@@ -5,6 +5,7 @@
 // one entry.
 fn is_allowed(user_id: Str, make_edit: fn(edit State)) -> Bool {
   var before = State {}
+  _ = before.keep_brief(week)
   save(edit before, "ann", "1", an_entry())
   var after = copy before, tx = saved_state.fake_tx(user_id, Moment.epoch())
   make_edit(edit after)
@@ -12,10 +13,25 @@ fn is_allowed(user_id: Str, make_edit: fn(edit State)) -> Bool {
   tx.broken_rule is none
 }
 
-fn an_entry() -> Entry { Entry { route: Route { name: "Arete", holds: [] } } }
+const week = cliff.week_at(Moment.epoch())
+
+fn an_entry() -> Entry {
+  Entry { week, route: Route { name: "Arete", holds: [], line: [] } }
+}
 
 fn save(edit state: State, setter: Str, id: Str, entry: Entry) {
   state.entries.put((setter, id), Private(setter, entry))
+}
+
+test "a week's brief never changes" {
+  expect not is_allowed("ann", state => state.briefs.remove(week))
+}
+
+test "a saved brief is used in place of an invented one" {
+  var state = State {}
+  saved = Brief { ..cliff.invent_brief(week), requested_grade: 99 }
+  state.briefs.put(week, saved)
+  expect state.brief(week) == saved and state.keep_brief(week) == saved
 }
 
 test "a setter can change only their own routes" {

@@ -6,6 +6,7 @@ import server/http { Anyone }
 import server/verbs { Verbs }
 import ./cliff { Grade, Kit }
 import ./rock { Face }
+import ./state { database }
 
 pub fn add_routes(edit router: http.Router<Text>) { router.read("GET /weeks/:week", show) }
 
@@ -30,7 +31,7 @@ data WeekView is Json {
 
 fn show(_: Anyone, week: Str) -> WeekView {
   monday = week_named(week, Clock.now())
-  brief = cliff.invent_brief(monday)
+  brief = database.state().brief(monday)
   WeekView {
     week: monday,
     ends_at: cliff.week_end(monday),
