@@ -10,15 +10,15 @@ pub type Up = Int where 0 <= it <= height
 
 // `grip` is how hard it is to hang from, and `footing` how hard it is to stand on. A wide hold has
 // room for both hands or both feet.
-pub table Kind | grip: Int | footing: Int | is_wide: Bool | takes_hands: Bool {
-  rung         | 0         | 0            | true          | true
-  jug          | 4         | 1            | true          | true
-  edge         | 10        | 2            | true          | true
-  pocket       | 14        | 5            | false         | true
-  sloper       | 18        | 4            | true          | true
-  crimp        | 22        | 3            | false         | true
-  chip         | 0         | 4            | false         | false
-  ground       | 0         | 0            | true          | false
+pub table Kind | grip: Size | footing: Size | is_wide: Bool | takes_hands: Bool {
+  rung         | 0          | 0             | true          | true
+  jug          | 4          | 1             | true          | true
+  edge         | 10         | 2             | true          | true
+  pocket       | 14         | 5             | false         | true
+  sloper       | 18         | 4             | true          | true
+  crimp        | 22         | 3             | false         | true
+  chip         | 0          | 4             | false         | false
+  ground       | 0          | 0             | true          | false
 }
 
 pub data Hold { x: Across, y: Up, kind: Kind }
@@ -38,7 +38,7 @@ pub type Radius = Int where 1 <= it <= width
 pub data WeakPatch { x: Across, y: Up, radius: Radius }
 
 // `strain` is added to each move that's made on such rock.
-pub table Slope | strain: Int {
+pub table Slope | strain: Size {
   slab          | 0
   vertical      | 3
   overhang      | 7
