@@ -12,9 +12,7 @@ pub Shortcut is Json
 
 // Returns the holds that her hands took between the start and the finish, each once and in order.
 pub fn line_taken(face: Face, steps: [Step]) -> List<Spot> {
-  claim every spot: Spot {
-    result.has(spot) == (is_between_ends(face, spot) and steps.any(step => takes(step, spot)))
-  }
+  claim is_line_taken(face, steps, result)
 
   var taken = List<Spot>()
   for step in steps {
@@ -27,6 +25,12 @@ pub fn line_taken(face: Face, steps: [Step]) -> List<Spot> {
 
 fn is_between_ends(face: Face, spot: Spot) -> Bool {
   not (spot.has(face.start.left_hand) or spot.has(face.start.right_hand) or spot.has(face.finish))
+}
+
+pub spec fn is_line_taken(face: Face, steps: [Step], taken: [Spot]) -> Bool {
+  every spot: Spot {
+    taken.has(spot) == (is_between_ends(face, spot) and steps.any(step => takes(step, spot)))
+  }
 }
 
 spec fn takes(step: Step, spot: Spot) -> Bool {

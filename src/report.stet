@@ -1,0 +1,83 @@
+// Sending every climber up a route, and grading it.
+import ./cliff { Grade }
+import ./moves { Climber, Step, climbers }
+import ./replay { Wall }
+import ./rock { Face }
+import ./route { Route, Spot }
+import ./search
+import ./shortcuts { Shortcut }
+
+// One climber's try. It's an ascent if it ends at the finish, and otherwise it ends at her high
+// point. Her size is kept with it, so that it still makes sense if the climbers are ever changed.
+pub data Climb { climber: Climber, steps: List<Step>, ascent: Ascent? }
+
+// `hardest` is the position of her hardest step, or of the first if several tie.
+pub data Ascent { grade: Grade, hardest: Size, line_taken: List<Spot>, shortcuts: List<Shortcut> }
+
+// A route that nobody gets up has no grade.
+pub data Report { grade: Grade?, climbs: List<Climb> }
+
+pub fn report_on(face: Face, route: Route) -> Report {
+  claim result.climbs.size == climbers.size
+  claim every i, climb in result.climbs {
+    climb.climber == climbers[i] and is_true_account(face, route, climb)
+  }
+
+  // No ascent is easier than the route's grade, and one is that easy.
+  claim every climb in result.climbs {
+    if climb.ascent is some(ascent) { result.grade is some(grade) and grade <= ascent.grade }
+  }
+
+  claim result.grade is none or any climb in result.climbs { climb.ascent?.grade == result.grade }
+
+  climbs = climbers.map(climber => send_up(face, route, climber))
+  Report { grade: climbs.filter_map(climb => climb.ascent?.grade).min(), climbs }
+}
+
+fn send_up(face: Face, route: Route, climber: Climber) -> Climb {
+  claim result.climber == climber and is_true_account(face, route, result)
+
+  wall = Wall(face, route.holds)
+  steps = replay.replay(wall, climber, search.easiest_way(wall, climber))
+    else panic("the search makes only moves that she can")
+  Climb { climber, ascent: ascent_of(face, route.line, steps), steps }
+}
+
+fn ascent_of(face: Face, line: [Spot], steps: [Step]) -> Ascent? {
+  claim (result is not none) == ends_at_finish(face, steps)
+  claim if result is some(ascent) { describes(face, line, steps, ascent) }
+
+  end = (try steps.last()).stance
+  if end.left_hand != face.finish or end.right_hand != face.finish { return none }
+
+  hardest = steps.find_max_by(step => step.strain) else panic("there's a last step")
+  line_taken = shortcuts.line_taken(face, steps)
+  Ascent {
+    grade: 1 + steps[hardest].strain / 5,
+    hardest,
+    shortcuts: shortcuts.shortcuts(face, line, line_taken),
+    line_taken,
+  }
+}
+
+// The climb can be replayed on this route, and what's said about it matches its steps.
+spec fn is_true_account(face: Face, route: Route, climb: Climb) -> Bool {
+  replay.is_fair(Wall(face, route.holds), climb.climber, climb.steps)
+    and (climb.ascent is not none) == ends_at_finish(face, climb.steps)
+    and if climb.ascent is some(ascent) { describes(face, route.line, climb.steps, ascent) }
+}
+
+spec fn ends_at_finish(face: Face, steps: [Step]) -> Bool {
+  steps.last() is some(last)
+    and last.stance.left_hand == face.finish
+    and last.stance.right_hand == face.finish
+}
+
+spec fn describes(face: Face, line: [Spot], steps: [Step], ascent: Ascent) -> Bool {
+  steps.get(ascent.hardest) is some(hardest)
+    and (every step in steps { step.strain <= hardest.strain })
+    and 5 * (ascent.grade - 1) <= hardest.strain < 5 * ascent.grade
+    and shortcuts.is_line_taken(face, steps, ascent.line_taken)
+    and ascent.shortcuts.flat_map(it => it.skipped)
+      == line.filter(spot => not ascent.line_taken.has(spot))
+}
