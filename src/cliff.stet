@@ -26,7 +26,7 @@ const natural_kinds: [Kind] = [:jug, :edge, :edge, :pocket, :sloper, :crimp, :ch
 pub fn invent_brief(week: Date) -> Brief {
   var rng = random.new(week.day_number())
   Brief {
-    requested_grade: rng.between(5, 9),
+    requested_grade: rng.between(6, 9),  // A plain ladder of jugs is usually a 4 or a 5.
     kit: Kit { rungs: rng.between(2, 4), holds: rng.between(16, 20) },
     face: invent_face(edit rng),
   }

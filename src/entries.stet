@@ -14,7 +14,8 @@ import ./state { database, Entry }
 pub fn add_routes(edit router: http.Router<Text>) { router.write("POST /routes", enter) }
 
 // The week is named so that a route which arrives late isn't put on the next week's face.
-data NewRoute is Json { week: Date, name: RouteName, holds: List<Hold>, line: List<Spot> }
+pub data NewRoute { week: Date, name: RouteName, holds: List<Hold>, line: List<Spot> }
+pub NewRoute is Json
 
 data EntryView is Json { id: Text, week: Date, name: Text, holds: List<Hold>, line: List<Spot> }
 

@@ -15,6 +15,10 @@ fn log_in(name: Str) -> TestClient {
     .with_login(anonymous().post("/login", "name={name}&password={name}+password", :form))
 }
 
+fn ladder_named(name: Str) -> Text {
+  anonymous().get("/weeks/current/sample").body.replace("The ladder", name)
+}
+
 // A route with one hold, for the week in which every scene starts.
 fn one_hold_at(x: Int, y: Int) -> Text {
   spot = json.object().put("x", x).put("y", y)
@@ -66,6 +70,13 @@ test "a week is shown once it has begun, and stays as it was" with scenarios {
   })
 }
 
+test "a week's sample can be entered as it is" with scenarios {
+  with_server(() => {
+    expect sign_up("ann").post("/routes", ladder_named("Mine")).status() == 201
+    expect anonymous().get("/climbers").int_at("climbers.size") == 5
+  })
+}
+
 // The next tests find each handler by themselves, starting from this setter.
 fn set_up_setter(name: Str) -> Customer {
   (owner, spare) = (sign_up(name), log_in(name))
@@ -75,7 +86,7 @@ fn set_up_setter(name: Str) -> Customer {
 
 test "no setter can see or change another's data" with scenarios {
   set_time_limit(5m)
-  access_test.run(with_server, set_up_setter, [:shared("/weeks/*")])
+  access_test.run(with_server, set_up_setter, [:shared("/weeks/*"), :shared("/climbers")])
 }
 
 // This fails if a generated request breaks a rule in state.stet, causes a panic or gets a 500.

@@ -1,14 +1,22 @@
-// The handlers that show each week's face and request.
+// The handlers that show what setters have to work with: each week's brief, and the climbers.
 import error
 import json { Json }
 import time { Date }
 import server/http { Anyone }
 import server/verbs { Verbs }
 import ./cliff { Grade, Kit }
+import ./entries { NewRoute }
+import ./moves { Climber }
 import ./rock { Face }
+import ./route { Route }
+import ./sample
 import ./state { database }
 
-pub fn add_routes(edit router: http.Router<Text>) { router.read("GET /weeks/:week", show) }
+pub fn add_routes(edit router: http.Router<Text>) {
+  router.read("GET /weeks/:week", show)
+  router.read("GET /weeks/:week/sample", show_sample)
+  router.read("GET /climbers", list_climbers)
+}
 
 // Reads "current", or the date of a Monday. A week isn't shown until it has begun.
 pub fn week_named(name: Str, now: Moment) -> Date {
@@ -42,3 +50,14 @@ fn show(_: Anyone, week: Str) -> WeekView {
     face: brief.face,
   }
 }
+
+// The reply can be posted to /routes as it is.
+fn show_sample(_: Anyone, week: Str) -> NewRoute {
+  monday = week_named(week, Clock.now())
+  Route { name, holds, line } = sample.ladder(database.state().brief(monday))
+  NewRoute { week: monday, name, holds, line }
+}
+
+data ClimbersView is Json { climbers: List<Climber> }
+
+fn list_climbers(_: Anyone) -> ClimbersView { ClimbersView { climbers: moves.climbers } }
