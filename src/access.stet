@@ -1,11 +1,19 @@
 // Who may do what. A setter's routes are theirs alone. Handlers look inside rows only through these
 // functions, and don't test the caller themselves.
 
-import server/private_rows { Reader }
+import server/http
+import server/private_rows { Private, Reader }
 import server/saved_state { Tx }
+import ./state { Entry, EntryKey, State }
 
 // Who is asking. The field is private, so that handlers can't read a row themselves.
 pub check Viewer { reader: Reader }
+
+pub fn viewer_for(caller: http.SignedIn<Text>) -> Viewer {
+  claim result.reader.owner == caller.id
+
+  Viewer { reader: private_rows.read_as(caller.id) }
+}
 
 // Who a change is for, which a handler can't set. Use this inside a change, so that a proof of the
 // rules knows it too.
@@ -18,4 +26,15 @@ pub fn writer_for(tx: Tx) -> Viewer {
 pub fn Viewer.setter(self) -> Str { @reader.owner }
 
 // The key of one of the viewer's entries.
-pub fn Viewer.key(self, id: Str) -> (Text, Text) { (@setter(), id) }
+pub fn Viewer.key(self, id: Str) -> EntryKey { (@setter(), id) }
+
+// Returns none if the entry is someone else's.
+pub fn read_entry(viewer: Viewer, stored: Private<Entry>) -> Entry? {
+  claim if result is not none { stored.owner == viewer.reader.owner }
+
+  stored.read(viewer.reader)
+}
+
+pub fn entry(state: State, viewer: Viewer, id: Str) -> Entry? {
+  read_entry(viewer, try state.entries.get(viewer.key(id)))
+}

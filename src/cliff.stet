@@ -16,6 +16,13 @@ pub fn week_at(now: Moment) -> Date { time.date(now).monday() }
 
 pub fn week_end(week: Date) -> Moment { week.start_of_day() + 168h }
 
+// The seconds from one nightfall to the next. It divides a day, so a week's last is at its end.
+pub type NightGap = Int where it >= 1 and 86_400 % it == 0
+
+pub fn next_nightfall(now: Moment, gap: NightGap) -> Moment {
+  Moment.from_ms((now.ms().floor_div(1000 * gap) + 1) * 1000 * gap)
+}
+
 const start_y = 130
 const finish_y = 770
 const band_height = 200

@@ -7,6 +7,13 @@ test "a week runs from Monday to Sunday" {
   expect "{week_at(week_end(week))}" == "2027-03-08"
 }
 
+test "night falls at midnight, unless the gap is shorter" {
+  expect next_nightfall(at("2027-03-01T23:59:59.999Z"), 86_400) == at("2027-03-02T00:00:00Z")
+  expect next_nightfall(at("2027-03-02T00:00:00Z"), 86_400) == at("2027-03-03T00:00:00Z")
+  expect next_nightfall(at("2027-03-02T09:00:01Z"), 60) == at("2027-03-02T09:01:00Z")
+  expect NightGap.of(each(0, 7, 172_800)) is none
+}
+
 test "none of a face's own holds is in weak rock, or crowds another" (week: Date) {
   face = invent_brief(week).face
   for hold in face.holds() {

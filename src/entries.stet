@@ -1,30 +1,44 @@
-// The handlers with which a setter enters routes.
+// The handlers with which a setter enters routes, and looks back at them.
 import error
 import json { Json }
+import settings
 import time { Date }
-import server/http { Created, Reply, Request, Response, SignedIn }
+import server/http { Request, Response, SignedIn }
 import server/private_rows { Private }
 import server/verbs { Verbs }
 import ./access
-import ./cliff { Kit }
+import ./cliff { Kit, NightGap }
 import ./rock { Hold }
 import ./route { Flaw, Route, RouteName, Spot }
 import ./state { database, Entry }
 
-pub fn add_routes(edit router: http.Router<Text>) { router.write("POST /routes", enter) }
+pub fn add_routes(edit router: http.Router<Text>) {
+  router.write("PUT /routes/tonight", enter)
+  router.read("GET /routes", list)
+  router.read("GET /routes/:id", show)
+}
 
 // The week is named so that a route which arrives late isn't put on the next week's face.
 pub data NewRoute { week: Date, name: RouteName, holds: List<Hold>, line: List<Spot> }
 pub NewRoute is Json
 
-data EntryView is Json { id: Text, week: Date, name: Text, holds: List<Hold>, line: List<Spot> }
+data EntryView is Json {
+  id: Text,
+  week: Date,
+  nightfall: Moment,
+  name: Text,
+  holds: List<Hold>,
+  line: List<Spot>,
+}
 
 fn view_of(id: Str, entry: Entry) -> EntryView {
   Route { name, holds, line } = entry.route
-  EntryView { id, week: entry.week, name, holds, line }
+  EntryView { id, week: entry.week, nightfall: entry.nightfall, name, holds, line }
 }
 
+// Saves the caller's route for the coming night, in place of any that they've already left for it.
 fn enter(caller: SignedIn<Text>, request: Request, new: NewRoute) -> Response {
+  gap = settings.Given<NightGap>.get()
   database.write(request, caller, (state, tx) => {
     viewer = access.writer_for(tx)
     week = cliff.week_at(tx.now)
@@ -36,10 +50,14 @@ fn enter(caller: SignedIn<Text>, request: Request, new: NewRoute) -> Response {
     route = Route { name: new.name, holds: new.holds, line: new.line }
     if route.flaw(brief) is some(flaw) { fail refusal(flaw, brief.kit) }
 
-    entry = Entry { week, route }
-    id = tx.new_id()
-    state.entries.insert(viewer.key(id), Private(tx.user_id, entry))
-    Created(view_of(id, entry)).respond()
+    entry = Entry { week, nightfall: cliff.next_nightfall(tx.now, gap), route }
+    id = match state.entries.find(it => it.by_night, (tx.user_id, entry.nightfall)) {
+      some(((_, earlier_id), _)) => earlier_id
+      none => tx.new_id()
+    }
+
+    state.entries.put(viewer.key(id), Private(tx.user_id, entry))
+    http.json_of(200, view_of(id, entry))
   })
 }
 
@@ -61,4 +79,29 @@ fn refusal(flaw: Flaw, kit: Kit) -> error.Error {
     )
     :repeated_in_line(at) => error.new(422, "line[{at}] is already in the line", code: "bad_line")
   }
+}
+
+data EntriesView { routes: List<EntryView>, next: Text? }
+EntriesView is Json { writes_null = true }
+
+pub type PageSize = Int where 1 <= it <= 200
+pub data Paging { from: Text = "", limit: PageSize = 50 }
+pub Paging is http.Query
+
+// The newest come first.
+fn list(caller: SignedIn<Text>, request: Request, paging: Paging) -> EntriesView {
+  database.read(request, state => {
+    viewer = access.viewer_for(caller)
+    rows = state.entries.all().under(viewer.setter()).reversed()
+    page = rows.page(paging.from, paging.limit, ((_, id), stored) => {
+      view_of(id, try access.read_entry(viewer, stored))
+    })
+
+    EntriesView { routes: page.items, next: page.next }
+  })
+}
+
+// Someone else's route gets 404, as if it didn't exist.
+fn show(caller: SignedIn<Text>, id: Str) -> EntryView {
+  view_of(id, error.found(access.entry(database.state(), access.viewer_for(caller), id)))
 }

@@ -13,13 +13,18 @@ import server/private_rows
 import server/saved_state
 import ./access
 import ./accounts
+import ./cliff { NightGap }
 import ./entries
 import ./state { database }
 import ./weeks
 
 // A saved route can only be read for its setter, once they've signed in or in a change that's made
 // for them. That takes this claim and those in access.stet.
-claim never uses private_rows.read_as except [access.writer_for]
+claim never uses private_rows.read_as except [
+  access.viewer_for,
+  access.writer_for,
+  state.State.rules,
+]
 
 fn add_routes(edit router: http.Router<Text>) {
   accounts.add_routes(edit router)
@@ -32,11 +37,17 @@ fn sign_in(request: http.SignInRequest) -> auth.SignIn<Text> {
   members.identify_caller(request, database.members())
 }
 
+fn read_night_gap() -> NightGap {
+  seconds = settings.int("NIGHT_SECONDS", 1) else 86_400
+  NightGap.of(seconds) else fail settings.invalid("NIGHT_SECONDS", "it has to divide 86400")
+}
+
 // HOSTS lists the names that the server answers to, and DATA is the folder for its data.
 fn main() {
   system.private_file_modes()  // so that this machine's other users can't read what it saves
   host = settings.host("HOST") else "127.0.0.1"
   port = settings.port("PORT") else 8080
+  night_gap = read_night_gap()
 
   http_config = http.Config {
     max_body: 65_536,
@@ -45,7 +56,7 @@ fn main() {
 
   // Check the settings first, since opening the data may upgrade it, and that can't be undone.
   http_config.validate(host)
-  with saved_state.Store = database.open() {
+  with saved_state.Store = database.open(), settings.Given = settings.give(night_gap) {
     // Up to four cores serve requests. They share what's provided above, and each has its own
     // copy of anything that's created inside this call.
     cores.each(config.core_count(port), _ => {

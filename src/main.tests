@@ -1,5 +1,6 @@
 // These tests run the real server on a simulated network, disk and clock.
 import json
+import tasks
 import server/access_test { Customer }
 import server/request_search
 import server/scenarios { TestClient, anonymous, as_user, day, kill, start, wait }
@@ -28,13 +29,33 @@ fn one_hold_at(x: Int, y: Int) -> Text {
     """
 }
 
-test "a route is saved once for each idempotency key, even across a crash" with scenarios {
+test "a setter has one route for each night, which they can change until nightfall" with scenarios {
   with_server(() => {
-    ann = sign_up("ann").with_header("idempotency-key", "k")
-    id = ann.post("/routes", one_hold_at(80, 170)).text_at("id")
+    ann = sign_up("ann")
+    first = ann.put("/routes/tonight", ladder_named("First try"))
+    expect first.text_at("nightfall") == "2027-03-02T00:00:00.000Z"
+    expect ann.put("/routes/tonight", ladder_named("Monday")).text_at("id") == first.text_at("id")
+
+    wait(day)
+    expect ann.put("/routes/tonight", ladder_named("Tuesday")).status() == 200
     kill()
     start([])
-    expect ann.post("/routes", one_hold_at(80, 170)).text_at("id") == id
+    newest = ann.get("/routes?limit=1")
+    expect newest.text_at("routes.0.name") == "Tuesday"
+    expect ann.get("/routes?from={newest.text_at("next")}").text_at("routes.0.name") == "Monday"
+    expect ann.get("/routes/{first.text_at("id")}").text_at("name") == "Monday"
+    expect sign_up("bo").get("/routes/{first.text_at("id")}").status() == 404
+  })
+}
+
+test "routes that are sent at the same time leave one for each setter" with scenarios {
+  with_server(() => {
+    setters = [sign_up("ann"), sign_up("bo")]
+    body = ladder_named("Arete")
+    replies =
+      simulate(only: [], () => tasks.map_index(4, i => setters[i % 2].put("/routes/tonight", body)))
+    expect replies.all(reply => reply.status() == 200)
+    expect setters.all(setter => setter.get("/routes").int_at("routes.size") == 1)
   })
 }
 
@@ -44,13 +65,13 @@ test "a route is refused with the reason, if it's in weak rock, off the face or 
     ann = sign_up("ann")
     week = ann.get("/weeks/current")
     (x, y) = (week.int_at("face.weak_patches.0.x"), week.int_at("face.weak_patches.0.y"))
-    weak = ann.post("/routes", one_hold_at(x, y))
+    weak = ann.put("/routes/tonight", one_hold_at(x, y))
     expect weak.status() == 422 and weak.text_at("error") == "weak_rock"
     expect weak.text_at("message") == "holds[0] is in weak rock"
-    expect ann.post("/routes", one_hold_at(401, 170)).status() == 400
+    expect ann.put("/routes/tonight", one_hold_at(401, 170)).status() == 400
 
     wait(7 * day)
-    late = log_in("ann").post("/routes", one_hold_at(80, 170))
+    late = log_in("ann").put("/routes/tonight", one_hold_at(80, 170))
     expect late.status() == 409 and late.text_at("error") == "week_not_open"
   })
 }
@@ -72,7 +93,7 @@ test "a week is shown once it has begun, and stays as it was" with scenarios {
 
 test "a week's sample can be entered as it is" with scenarios {
   with_server(() => {
-    expect sign_up("ann").post("/routes", ladder_named("Mine")).status() == 201
+    expect sign_up("ann").put("/routes/tonight", ladder_named("Mine")).status() == 200
     expect anonymous().get("/climbers").int_at("climbers.size") == 5
   })
 }
@@ -80,7 +101,7 @@ test "a week's sample can be entered as it is" with scenarios {
 // The next tests find each handler by themselves, starting from this setter.
 fn set_up_setter(name: Str) -> Customer {
   (owner, spare) = (sign_up(name), log_in(name))
-  expect owner.post("/routes", one_hold_at(80, 170).replace("Arete", name)).status() == 201
+  expect owner.put("/routes/tonight", one_hold_at(80, 170).replace("Arete", name)).status() == 200
   Customer { people: [owner], leavers: [(spare, spare.new_request("POST", "/logout", ""))] }
 }
 

@@ -6,12 +6,24 @@ import server/store
 import ./cliff { Brief }
 import ./route { Route }
 
-// A route that a setter has entered in the competition.
-pub data Entry { week: Date, route: Route }
+// The route that a setter has left for one night's climbers.
+pub data Entry { week: Date, nightfall: Moment, route: Route }
+
+pub fn Entry.can_change(self, now: Moment) -> Bool { now < @nightfall }
+
+pub type EntryKey = (Text, Text)  // the setter, and the entry's id
+
+pub data EntryIndexes { by_night: store.Index<(Text, Moment)> }
+
+pub EntryIndexes is store.Indexes<EntryKey, Private<Entry>> {
+  fn add_keys(edit self, key: EntryKey, stored: Private<Entry>) {
+    @by_night.add_unique((key.0, stored.read_for_index(@by_night).nightfall))
+  }
+}
 
 pub type State {
-  briefs: store.Table<Date, Brief> = store.Table(),                        // by week
-  pub entries: store.Table<(Text, Text), Private<Entry>> = store.Table(),  // by setter and id
+  briefs: store.Table<Date, Brief> = store.Table(),  // by week
+  pub entries: store.Table<EntryKey, Private<Entry>, store.InMemory, EntryIndexes> = store.Table(),
 }
 
 pub State is store.Tables
@@ -50,5 +62,30 @@ pub State is saved_state.Stored {
     // An entry's owner decides who can read it.
     true_owner = entries.all_new_values(before.entries, row => row.owner, id => id == tx.user_id)
     tx.guard_rule("a route belongs to its setter", true_owner)
+
+    in_time = entries.all_changes(before.entries, ((setter, _), old_row, new_row) => {
+      setter_has_left = entries.count_under(setter) == 0
+      reader = private_rows.read_as(setter)
+      setter_has_left or is_in_time(old_row?.read(reader), new_row?.read(reader), tx.now)
+    })
+
+    tx.guard_rule("a route can't change after nightfall", in_time)
+
+    allowed = entries.all_changes(before.entries, ((setter, _), old_row, new_row) => {
+      reader = private_rows.read_as(setter)
+      entry = new_row?.read(reader) else return true
+      old_row?.read(reader)?.route == entry.route
+        or (briefs.get(entry.week) is some(brief) and entry.route.flaw(brief) is none)
+    })
+
+    tx.guard_rule("a route keeps to its week's rules of setting", allowed)
   }
+}
+
+fn is_in_time(before: read Entry?, after: read Entry?, now: Moment) -> Bool {
+  new = after else return false
+  was = before else return new.can_change(now)
+  new.week == was.week
+    and new.nightfall == was.nightfall
+    and (new.route == was.route or was.can_change(now))
 }

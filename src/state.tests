@@ -1,22 +1,27 @@
 // These tests break each rule in `State.rules` on purpose. The handlers never do, so nothing else
 // would notice if a rule were weakened or removed.
 
+import ./rock { Hold }
+import ./sample
+
+const week = cliff.week_at(Moment.epoch())
+const evening = Moment.epoch()
+const midnight = evening + 1h
+
 // Returns whether the rules let `user_id` make this edit, starting from a State in which Ann has
-// one entry.
-fn is_allowed(user_id: Str, make_edit: fn(edit State)) -> Bool {
+// one entry for midnight.
+fn is_allowed(user_id: Str, make_edit: fn(edit State), now: Moment = evening) -> Bool {
   var before = State {}
   _ = before.keep_brief(week)
   save(edit before, "ann", "1", an_entry())
-  var after = copy before, tx = saved_state.fake_tx(user_id, Moment.epoch())
+  var after = copy before, tx = saved_state.fake_tx(user_id, now)
   make_edit(edit after)
   saved_state.run_rules(before, after, edit tx)
   tx.broken_rule is none
 }
 
-const week = cliff.week_at(Moment.epoch())
-
 fn an_entry() -> Entry {
-  Entry { week, route: Route { name: "Arete", holds: [], line: [] } }
+  Entry { week, nightfall: midnight, route: sample.ladder(cliff.invent_brief(week)) }
 }
 
 fn save(edit state: State, setter: Str, id: Str, entry: Entry) {
@@ -42,6 +47,30 @@ test "a setter can change only their own routes" {
 
 test "a route belongs to its setter" {
   expect not is_allowed("bo", state => state.entries.put(("bo", "1"), Private("ann", an_entry())))
+}
+
+test "a route can't change after nightfall" {
+  var renamed = an_entry()
+  renamed.route.name = "Arete"
+  expect is_allowed("ann", state => save(edit state, "ann", "1", renamed))
+  expect not is_allowed("ann", state => save(edit state, "ann", "1", renamed), now: midnight)
+  expect not is_allowed("bo", state => save(edit state, "bo", "1", renamed), now: midnight)
+
+  postponed = Entry { ..an_entry(), nightfall: midnight + 24h }
+  expect not is_allowed("ann", state => save(edit state, "ann", "1", postponed))
+  expect not is_allowed("ann", state => {
+    save(edit state, "ann", "2", postponed)
+    state.entries.remove(("ann", "1"))
+  })
+}
+
+test "a route keeps to its week's rules of setting" {
+  patch = cliff.invent_brief(week).face.weak_patches[0]
+  var entry = an_entry()
+  expect is_allowed("bo", state => save(edit state, "bo", "1", entry))
+  entry.route.holds[0] = Hold { x: patch.x, y: patch.y, kind: :jug }
+  expect not is_allowed("bo", state => save(edit state, "bo", "1", entry))
+  expect not is_allowed("ann", state => save(edit state, "ann", "1", entry))
 }
 
 test "a removed member's routes are deleted, and nobody else's are" {

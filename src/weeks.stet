@@ -51,7 +51,7 @@ fn show(_: Anyone, week: Str) -> WeekView {
   }
 }
 
-// The reply can be posted to /routes as it is.
+// The reply can be put to /routes/tonight as it is.
 fn show_sample(_: Anyone, week: Str) -> NewRoute {
   monday = week_named(week, Clock.now())
   Route { name, holds, line } = sample.ladder(database.state().brief(monday))
