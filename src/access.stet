@@ -3,7 +3,8 @@
 
 import server/http
 import server/private_rows { Private, Reader }
-import server/saved_state { Tx }
+import server/saved_state { Operator, Tx }
+import ./report { Report }
 import ./state { Entry, EntryKey, State }
 
 // Who is asking. The field is private, so that handlers can't read a row themselves.
@@ -37,4 +38,14 @@ pub fn read_entry(viewer: Viewer, stored: Private<Entry>) -> Entry? {
 
 pub fn entry(state: State, viewer: Viewer, id: Str) -> Entry? {
   read_entry(viewer, try state.entries.get(viewer.key(id)))
+}
+
+pub fn report(state: State, viewer: Viewer, id: Str) -> Report? {
+  stored = try state.reports.get(viewer.key(id))
+  stored.read(viewer.reader)
+}
+
+// The night's work may read any setter's entry. No handler has an Operator, so none can call this.
+pub fn entry_to_climb(state: State, _operator: Operator, key: EntryKey) -> Entry? {
+  entry(state, Viewer { reader: private_rows.read_as(key.0) }, key.1)
 }

@@ -6,11 +6,11 @@ import time { Date }
 import server/http { Request, Response, SignedIn }
 import server/private_rows { Private }
 import server/verbs { Verbs }
-import ./access
-import ./cliff { Kit, NightGap }
+import ./access { Viewer }
+import ./cliff { Grade, Kit, NightGap }
 import ./rock { Hold }
 import ./route { Flaw, Route, RouteName, Spot }
-import ./state { database, Entry }
+import ./state { database, Entry, State }
 
 pub fn add_routes(edit router: http.Router<Text>) {
   router.write("PUT /routes/tonight", enter)
@@ -22,18 +22,29 @@ pub fn add_routes(edit router: http.Router<Text>) {
 pub data NewRoute { week: Date, name: RouteName, holds: List<Hold>, line: List<Spot> }
 pub NewRoute is Json
 
-data EntryView is Json {
+// `grade` is none until it has been climbed, and also if nobody got up.
+data EntryView {
   id: Text,
   week: Date,
   nightfall: Moment,
+  status: Text,
+  grade: Grade?,
   name: Text,
   holds: List<Hold>,
   line: List<Spot>,
 }
 
+EntryView is Json { writes_null = true }
+
 fn view_of(id: Str, entry: Entry) -> EntryView {
   Route { name, holds, line } = entry.route
-  EntryView { id, week: entry.week, nightfall: entry.nightfall, name, holds, line }
+  (status, grade) = match entry.progress {
+    :waiting => ("waiting", none)
+    :climbing => ("climbing", none)
+    :climbed(found) => ("climbed", found)
+  }
+
+  EntryView { id, week: entry.week, nightfall: entry.nightfall, status, grade, name, holds, line }
 }
 
 // Saves the caller's route for the coming night, in place of any that they've already left for it.
@@ -51,14 +62,22 @@ fn enter(caller: SignedIn<Text>, request: Request, new: NewRoute) -> Response {
     if route.flaw(brief) is some(flaw) { fail refusal(flaw, brief.kit) }
 
     entry = Entry { week, nightfall: cliff.next_nightfall(tx.now, gap), route }
-    id = match state.entries.find(it => it.by_night, (tx.user_id, entry.nightfall)) {
-      some(((_, earlier_id), _)) => earlier_id
-      none => tx.new_id()
-    }
-
+    id = id_to_replace(state, viewer, entry.nightfall, tx.now) else tx.new_id()
     state.entries.put(viewer.key(id), Private(tx.user_id, entry))
     http.json_of(200, view_of(id, entry))
   })
+}
+
+fn id_to_replace(state: State, viewer: Viewer, nightfall: Moment, now: Moment) -> Text? {
+  ((_, id), _) = try state.entries.find(it => it.by_night, (viewer.setter(), nightfall))
+  earlier = access.entry(state, viewer, id) else panic("a setter can read their own entry")
+
+  // This takes a clock that has been set back.
+  if not earlier.can_change(now) {
+    fail error.conflict("the climbers have already set out", code: "too_late")
+  }
+
+  id
 }
 
 fn refusal(flaw: Flaw, kit: Kit) -> error.Error {

@@ -11,25 +11,31 @@ import server/http
 import server/members
 import server/private_rows
 import server/saved_state
+import server/saved_state_disk
 import ./access
 import ./accounts
 import ./cliff { NightGap }
 import ./entries
+import ./nights
+import ./reports
 import ./state { database }
 import ./weeks
 
-// A saved route can only be read for its setter, once they've signed in or in a change that's made
-// for them. That takes this claim and those in access.stet.
+// A saved route is read only for its setter, by the night's climbers, and by the rules on each
+// change. That takes this claim and those in access.stet.
 claim never uses private_rows.read_as except [
   access.viewer_for,
   access.writer_for,
+  access.entry_to_climb,
   state.State.rules,
 ]
 
 fn add_routes(edit router: http.Router<Text>) {
   accounts.add_routes(edit router)
   entries.add_routes(edit router)
+  reports.add_routes(edit router)
   weeks.add_routes(edit router)
+  nights.add_work(edit router)
   router.health("/healthz", () => true)
 }
 
@@ -56,7 +62,8 @@ fn main() {
 
   // Check the settings first, since opening the data may upgrade it, and that can't be undone.
   http_config.validate(host)
-  with saved_state.Store = database.open(), settings.Given = settings.give(night_gap) {
+  with saved_state.Store = saved_state_disk.open(database),
+      settings.Given = settings.give(night_gap) {
     // Up to four cores serve requests. They share what's provided above, and each has its own
     // copy of anything that's created inside this call.
     cores.each(config.core_count(port), _ => {

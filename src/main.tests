@@ -3,9 +3,15 @@ import json
 import tasks
 import server/access_test { Customer }
 import server/request_search
-import server/scenarios { TestClient, anonymous, as_user, day, kill, start, wait }
+import server/scenarios {
+  Reply, TestClient, anonymous, as_user, becomes_true, day, hour, kill, move_clock, start, wait,
+}
 
 fn with_server(scenario: fn()) { scenarios.run(main, scenario) }
+
+fn with_short_nights(scenario: fn()) {
+  scenarios.run(main, settings: ["NIGHT_SECONDS=60"], scenario)
+}
 
 fn sign_up(name: Str) -> TestClient {
   as_user(name).with_login(anonymous().post("/join", "name={name}&password={name}+password", :form))
@@ -98,21 +104,95 @@ test "a week's sample can be entered as it is" with scenarios {
   })
 }
 
+// Returns the path of the route.
+fn enter_ladder(setter: TestClient, name: Str = "Arete") -> Text {
+  "/routes/{setter.put("/routes/tonight", ladder_named(name)).text_at("id")}"
+}
+
+fn wait_for_report(setter: TestClient, path: Str) -> Reply {
+  expect becomes_true(15m, () => setter.get(path).text_at("status") == "climbed")
+  setter.get("{path}/report")
+}
+
+test "overnight, the climbers go up a route and its setter gets their report" with scenarios {
+  with_server(() => {
+    ann = sign_up("ann")
+    path = enter_ladder(ann)
+    wait(14 * hour)
+    expect ann.get(path).text_at("status") == "waiting"
+    expect ann.get("{path}/report").text_at("error") == "not_climbed_yet"
+
+    wait(hour)
+    report = wait_for_report(ann, path)
+    expect report.int_at("ascents.size") == 5 and report.int_at("retreats.size") == 0
+    expect [0, 1, 2, 3, 4].map(i => report.int_at("ascents.{i}.grade")).min()
+      == report.int_at("grade")
+    expect ann.get(path).int_at("grade") == report.int_at("grade")
+    expect report.int_at("ascents.4.hardest_move.strain") / 5 + 1
+      == report.int_at("ascents.4.grade")
+    expect report.int_at("ascents.4.shortcuts.size") > 0
+    expect sign_up("bo").get("{path}/report").status() == 404
+  })
+}
+
+test "a night that the server misses is made up, on that week's face" with scenarios {
+  with_server(() => {
+    ann = sign_up("ann")
+    path = enter_ladder(ann)
+    kill()
+    wait(8 * day)
+    start([])
+    expect wait_for_report(log_in("ann"), path).int_at("ascents.size") == 5
+  })
+}
+
+test "a climbed route can't be replaced by setting the clock back" with scenarios {
+  with_server(() => {
+    ann = sign_up("ann")
+    path = enter_ladder(ann)
+    wait(15 * hour)
+    report = wait_for_report(ann, path)
+    move_clock(-2h)
+    expect ann.put("/routes/tonight", one_hold_at(80, 170)).text_at("error") == "too_late"
+    expect ann.get("{path}/report").body == report.body
+  })
+}
+
+// This runs many times, with a crash, a power loss or a bad disk at each write in turn.
+test "whatever fails overnight, an acknowledged route gets its report" with scenarios {
+  set_time_limit(5m)
+  with_short_nights(() => {
+    ann = sign_up("ann")
+    entered = simulate(() => {
+      reply = ann.put("/routes/tonight", one_hold_at(80, 170))
+      wait(70s)
+      reply
+    })
+
+    if entered.end is :status(200) {
+      report = wait_for_report(ann, "/routes/{entered.text_at("id")}")
+      expect report.json_at("grade") == "null" and report.int_at("retreats.size") == 5
+    }
+  })
+}
+
 // The next tests find each handler by themselves, starting from this setter.
 fn set_up_setter(name: Str) -> Customer {
   (owner, spare) = (sign_up(name), log_in(name))
-  expect owner.put("/routes/tonight", one_hold_at(80, 170).replace("Arete", name)).status() == 200
+  entered = owner.put("/routes/tonight", one_hold_at(80, 170).replace("Arete", name))
+  wait(60s)
+  _ = wait_for_report(owner, "/routes/{entered.text_at("id")}")
   Customer { people: [owner], leavers: [(spare, spare.new_request("POST", "/logout", ""))] }
 }
 
 test "no setter can see or change another's data" with scenarios {
   set_time_limit(5m)
-  access_test.run(with_server, set_up_setter, [:shared("/weeks/*"), :shared("/climbers")])
+  access_test.run(with_short_nights, set_up_setter, [:shared("/weeks/*"), :shared("/climbers")])
 }
 
 // This fails if a generated request breaks a rule in state.stet, causes a panic or gets a 500.
 test "no sequence of requests breaks a rule" (seed: request_search.Seed) with scenarios {
-  request_search.run(with_server, seed, set_up_setter)
+  request_search.run(with_short_nights, seed, set_up_setter)
 }
 
 test "an old session needs the password to delete the account" with scenarios {

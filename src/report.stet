@@ -2,7 +2,7 @@
 import ./cliff { Grade }
 import ./moves { Climber, Step, climbers }
 import ./replay { Wall }
-import ./rock { Face }
+import ./rock { Face, Stance }
 import ./route { Route, Spot }
 import ./search
 import ./shortcuts { Shortcut }
@@ -10,6 +10,10 @@ import ./shortcuts { Shortcut }
 // One climber's try. It's an ascent if it ends at the finish, and otherwise it ends at her high
 // point. Her size is kept with it, so that it still makes sense if the climbers are ever changed.
 pub data Climb { climber: Climber, steps: List<Step>, ascent: Ascent? }
+
+pub fn Climb.stance_after(self, move_count: Size, start: Stance) -> Stance {
+  if move_count == 0 { start } else { @steps[move_count - 1].stance }
+}
 
 // `hardest` is the position of her hardest step, or of the first if several tie.
 pub data Ascent { grade: Grade, hardest: Size, line_taken: List<Spot>, shortcuts: List<Shortcut> }

@@ -3,27 +3,36 @@ import time { Date }
 import server/private_rows { Private }
 import server/saved_state { Tx }
 import server/store
-import ./cliff { Brief }
+import ./cliff { Brief, Grade }
+import ./report { Report }
 import ./route { Route }
 
-// The route that a setter has left for one night's climbers.
-pub data Entry { week: Date, nightfall: Moment, route: Route }
+pub type Progress = waiting | climbing | climbed(Grade?)
 
-pub fn Entry.can_change(self, now: Moment) -> Bool { now < @nightfall }
+// The route that a setter has left for one night's climbers.
+pub data Entry { week: Date, nightfall: Moment, route: Route, progress: Progress = :waiting }
+
+// It takes both tests, since the night's work may begin late, and the clock may be set back.
+pub fn Entry.can_change(self, now: Moment) -> Bool { now < @nightfall and @progress is :waiting }
 
 pub type EntryKey = (Text, Text)  // the setter, and the entry's id
 
-pub data EntryIndexes { by_night: store.Index<(Text, Moment)> }
+pub data EntryIndexes { by_night: store.Index<(Text, Moment)>, due: store.Due }
 
 pub EntryIndexes is store.Indexes<EntryKey, Private<Entry>> {
   fn add_keys(edit self, key: EntryKey, stored: Private<Entry>) {
-    @by_night.add_unique((key.0, stored.read_for_index(@by_night).nightfall))
+    entry = stored.read_for_index(@by_night)
+    @by_night.add_unique((key.0, entry.nightfall))
+    if entry.progress is :waiting { @due.add(entry.nightfall) }
   }
 }
 
 pub type State {
   briefs: store.Table<Date, Brief> = store.Table(),  // by week
   pub entries: store.Table<EntryKey, Private<Entry>, store.InMemory, EntryIndexes> = store.Table(),
+
+  // These have every move of every climber, and are kept for good, so they're on disk.
+  pub reports: store.Table<EntryKey, Private<Report>, store.OnDisk> = store.Table(),
 }
 
 pub State is store.Tables
@@ -42,17 +51,20 @@ pub fn State.keep_brief(edit self, week: Date) -> Brief {
 
 // Deletes what a removed member has saved. The library calls it as that member.
 pub fn State.remove_member(edit self, edit tx: Tx, _member_id: Str) {
-  State { briefs: _, entries: _ } = self  // A new table won't compile until it's listed here.
+  // A new table won't compile until it's listed here.
+  State { briefs: _, entries: _, reports: _ } = self
   _ = @entries.remove_range(:under(tx.user_id))
+  _ = @reports.remove_range(:under(tx.user_id))
 }
 
 pub State is saved_state.Stored {
   keeps_members = true
+  keeps_jobs = true
 
   // This runs after every change, whichever route or job made it. If a rule is broken, nothing is
   // saved.
   fn rules(before: State, after: State, edit tx: Tx) {
-    State { briefs, entries } = after  // A new table won't compile until it's listed here.
+    State { briefs, entries, reports } = after  // A new table won't compile until it's listed here.
 
     tx.guard_rule("a week's brief never changes", briefs.all_old_rows(before.briefs, _ => false))
 
@@ -79,6 +91,16 @@ pub State is saved_state.Stored {
     })
 
     tx.guard_rule("a route keeps to its week's rules of setting", allowed)
+
+    // A report is added for one of the setter's routes, and goes only when that does.
+    kept = reports.all_changes(before.reports, (key, old_row, new_row) => {
+      key.0 == tx.user_id and match new_row {
+        some(row) => old_row is none and row.owner == key.0 and entries.has(key)
+        none => not entries.has(key)
+      }
+    })
+
+    tx.guard_rule("a report is its setter's, and never changes", kept)
   }
 }
 

@@ -9,11 +9,12 @@ const evening = Moment.epoch()
 const midnight = evening + 1h
 
 // Returns whether the rules let `user_id` make this edit, starting from a State in which Ann has
-// one entry for midnight.
+// one entry for midnight, and a report on it.
 fn is_allowed(user_id: Str, make_edit: fn(edit State), now: Moment = evening) -> Bool {
   var before = State {}
   _ = before.keep_brief(week)
   save(edit before, "ann", "1", an_entry())
+  save_report(edit before, "ann", "1", 5)
   var after = copy before, tx = saved_state.fake_tx(user_id, now)
   make_edit(edit after)
   saved_state.run_rules(before, after, edit tx)
@@ -73,9 +74,29 @@ test "a route keeps to its week's rules of setting" {
   expect not is_allowed("ann", state => save(edit state, "ann", "1", entry))
 }
 
+fn save_report(edit state: State, setter: Str, id: Str, grade: Grade) {
+  state.reports.put((setter, id), Private(setter, Report { grade, climbs: [] }))
+}
+
+test "a report is its setter's, and never changes" {
+  expect is_allowed("ann", state => {
+    save(edit state, "ann", "2", Entry { ..an_entry(), nightfall: midnight + 24h })
+    save_report(edit state, "ann", "2", 5)
+  })
+
+  expect not is_allowed("ann", state => save_report(edit state, "ann", "2", 5))
+  expect not is_allowed("ann", state => save_report(edit state, "ann", "1", 6))
+  expect not is_allowed("ann", state => state.reports.remove(("ann", "1")))
+}
+
 test "a removed member's routes are deleted, and nobody else's are" {
   var state = State {}, tx = saved_state.fake_tx("ann", Moment.epoch())
-  for setter in ["ann", "bo"] { save(edit state, setter, "1", an_entry()) }
+  for setter in ["ann", "bo"] {
+    save(edit state, setter, "1", an_entry())
+    save_report(edit state, setter, "1", 5)
+  }
+
   state.remove_member(edit tx, "ann")
   expect state.entries.size() == 1 and state.entries.has(("bo", "1"))
+  expect state.reports.size() == 1 and state.reports.has(("bo", "1"))
 }
