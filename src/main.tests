@@ -176,12 +176,56 @@ test "whatever fails overnight, an acknowledged route gets its report" with scen
   })
 }
 
+const limbs = ["left_hand", "right_hand", "left_foot", "right_foot"]
+
+fn is_within(reply: Reply, length: Str, a: Str, b: Str) -> Bool {
+  (x, y) =
+    (reply.int_at("{a}.x") - reply.int_at("{b}.x"), reply.int_at("{a}.y") - reply.int_at("{b}.y"))
+  x * x + y * y <= reply.int_at("climber.{length}").pow(2)
+}
+
+// This follows the JSON as a client would, and uses none of the server's code.
+test "each ascent that's sent can be replayed hold by hold" with scenarios {
+  with_short_nights(() => {
+    ann = sign_up("ann")
+    path = enter_ladder(ann)
+    (report, week, entry) = (wait_for_report(ann, path), ann.get("/weeks/current"), ann.get(path))
+    expect ann.get("{path}/climbs/nobody").status() == 404
+    for i in 0..5 {
+      replay = ann.get("{path}/climbs/{report.text_at("ascents.{i}.climber")}")
+      expect replay.json_at("start") == week.json_at("face.start")
+      var before = "start"
+      for at in 0..report.int_at("ascents.{i}.moves") {
+        (move, after) = ("moves.{at}", "moves.{at}.stance")
+        (limb, to) = (replay.text_at("{move}.limb"), replay.json_at("{move}.to"))
+        expect limbs.filter(it => replay.json_at("{before}.{it}") != replay.json_at("{after}.{it}"))
+          == [limb]
+        expect replay.json_at("{move}.from") == replay.json_at("{before}.{limb}")
+        expect to == replay.json_at("{after}.{limb}") and (entry.contains(to) or week.contains(to))
+        for hand in limbs[..2] {
+          expect limbs[2..].all(
+            foot => is_within(replay, "reach", "{after}.{hand}", "{after}.{foot}")
+          )
+        }
+
+        before = after
+      }
+
+      expect limbs[..2].all(it => replay.json_at("{before}.{it}") == week.json_at("face.finish"))
+      hardest = report.int_at("ascents.{i}.hardest_move.number")
+      expect replay.json_at("moves.{hardest - 1}") == report.json_at("ascents.{i}.hardest_move")
+    }
+  })
+}
+
 // The next tests find each handler by themselves, starting from this setter.
 fn set_up_setter(name: Str) -> Customer {
   (owner, spare) = (sign_up(name), log_in(name))
   entered = owner.put("/routes/tonight", one_hold_at(80, 170).replace("Arete", name))
   wait(60s)
-  _ = wait_for_report(owner, "/routes/{entered.text_at("id")}")
+  path = "/routes/{entered.text_at("id")}"
+  _ = wait_for_report(owner, path)
+  expect owner.get("{path}/climbs/pia").status() == 200
   Customer { people: [owner], leavers: [(spare, spare.new_request("POST", "/logout", ""))] }
 }
 

@@ -5,14 +5,17 @@ import server/http { Request, SignedIn }
 import server/verbs { Verbs }
 import ./access
 import ./cliff { Brief, Grade }
-import ./moves { Limb, Step }
+import ./moves { Climber, Limb, Step }
 import ./report { Climb, Report }
 import ./rock { Hold, Stance }
 import ./route { Route, Spot }
 import ./shortcuts { Shortcut }
 import ./state { database }
 
-pub fn add_routes(edit router: http.Router<Text>) { router.read("GET /routes/:id/report", show) }
+pub fn add_routes(edit router: http.Router<Text>) {
+  router.read("GET /routes/:id/report", show)
+  router.read("GET /routes/:id/climbs/:climber", show_replay)
+}
 
 // A route with its report, and the brief that it was set for.
 data Climbed { brief: Brief, route: Route, report: Report }
@@ -27,7 +30,12 @@ fn find_climbed(caller: SignedIn<Text>, request: Request, id: Str) -> Climbed {
   })
 }
 
+fn Climbed.climb_by(self, climber: Str) -> Climb {
+  error.found(@report.climbs.first_where(climb => climb.climber.name == climber))
+}
+
 data ReportView {
+  route: Text,
   requested_grade: Grade,
   grade: Grade?,
   ascents: List<AscentView>,
@@ -66,8 +74,9 @@ fn move_view(climb: Climb, start: Stance, at: Size) -> MoveView {
 }
 
 fn show(caller: SignedIn<Text>, request: Request, id: Str) -> ReportView {
-  Climbed { brief, report, .. } = find_climbed(caller, request, id)
+  Climbed { brief, route, report } = find_climbed(caller, request, id)
   var view = ReportView {
+    route: route.name,
     requested_grade: brief.requested_grade,
     grade: report.grade,
     ascents: [],
@@ -94,4 +103,24 @@ fn show(caller: SignedIn<Text>, request: Request, id: Str) -> ReportView {
   }
 
   view
+}
+
+data ReplayView is Json {
+  route: Text,
+  climber: Climber,
+  is_ascent: Bool,
+  start: Stance,
+  moves: List<MoveView>,
+}
+
+fn show_replay(caller: SignedIn<Text>, request: Request, id: Str, climber: Str) -> ReplayView {
+  climbed = find_climbed(caller, request, id)
+  (climb, start) = (climbed.climb_by(climber), climbed.brief.face.start)
+  ReplayView {
+    route: climbed.route.name,
+    climber: climb.climber,
+    is_ascent: climb.ascent is not none,
+    start,
+    moves: List.filled_by(climb.steps.size, at => move_view(climb, start, at)),
+  }
 }
