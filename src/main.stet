@@ -18,6 +18,7 @@ import ./cliff { NightGap }
 import ./entries
 import ./nights
 import ./reports
+import ./standings
 import ./state { database }
 import ./weeks
 
@@ -35,6 +36,7 @@ fn add_routes(edit router: http.Router<Text>) {
   entries.add_routes(edit router)
   reports.add_routes(edit router)
   weeks.add_routes(edit router)
+  standings.add_routes(edit router)
   nights.add_work(edit router)
   router.health("/healthz", () => true)
 }

@@ -1,6 +1,7 @@
 // These tests run the real server on a simulated network, disk and clock.
 import json
 import tasks
+import time
 import server/access_test { Customer }
 import server/request_search
 import server/scenarios {
@@ -215,6 +216,52 @@ test "each ascent that's sent can be replayed hold by hold" with scenarios {
       hardest = report.int_at("ascents.{i}.hardest_move.number")
       expect replay.json_at("moves.{hardest - 1}") == report.json_at("ascents.{i}.hardest_move")
     }
+  })
+}
+
+fn rows_of(standings: Reply) -> List<Text> {
+  List.filled_by(standings.int_at("standings.size"), i => {
+    ["rank", "setter", "route"].map(field => standings.text_at("standings.{i}.{field}")).join(" ")
+  })
+}
+
+test "the standings rank each setter's best route of the week" with scenarios {
+  with_short_nights(() => {
+    (ann, bo, cy) = (sign_up("ann"), sign_up("bo"), sign_up("cy"))
+    _ = cy.put("/routes/tonight", one_hold_at(80, 170))
+    _ = bo.put("/routes/tonight", one_hold_at(80, 170))
+    points = wait_for_report(ann, enter_ladder(ann, "First")).int_at("points")
+    expect points > 0
+
+    // Ann does worse and then as well as before, and Bo catches up with her.
+    _ = ann.put("/routes/tonight", one_hold_at(80, 170))
+    _ = wait_for_report(bo, enter_ladder(bo, "Better"))
+    _ = wait_for_report(ann, enter_ladder(ann, "Again"))
+    standings = cy.get("/weeks/current/standings")
+    expect rows_of(standings) == ["1 ann First", "1 bo Better", "3 cy Arete"]
+    expect standings.int_at("standings.0.points") == points
+
+    next = cy.get("/weeks/current/standings?limit=2").text_at("next")
+    expect rows_of(cy.get("/weeks/current/standings?from={next}")) == ["3 cy Arete"]
+
+    wait(7 * day)
+    expect rows_of(log_in("cy").get("/weeks/current/standings")).is_empty()
+    expect log_in("cy").get("/weeks/2027-03-01/standings").body == standings.body
+  })
+}
+
+test "a setter who leaves as night falls is gone from the standings" with scenarios {
+  with_short_nights(() => {
+    (ann, bo) = (sign_up("ann"), sign_up("bo"))
+    _ = wait_for_report(ann, enter_ladder(ann))
+    entered = ann.put("/routes/tonight", one_hold_at(80, 170))
+    path = "/routes/{bo.put("/routes/tonight", one_hold_at(80, 170)).text_at("id")}"
+    nightfall = time.parse(entered.text_at("nightfall")) else panic("that's a time")
+    wait(nightfall - Clock.now())
+    expect simulate(only: [], () => ann.delete("/me").status()) == 204
+    _ = wait_for_report(bo, path)
+    wait(60s)
+    expect rows_of(bo.get("/weeks/current/standings")) == ["1 bo Arete"]
   })
 }
 

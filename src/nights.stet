@@ -11,7 +11,8 @@ import server/private_rows { Private }
 import server/saved_state { Operator, Tx }
 import ./access
 import ./report { Report }
-import ./state { database, EntryKey, State }
+import ./score
+import ./state { database, Entry, Standing, State }
 
 pub fn add_work(edit router: http.Router<Text>) {
   database.background(edit router, operator => {
@@ -79,4 +80,20 @@ fn save_report(edit state: State, tx: Tx, id: Str, report: Report) {
   entry.progress = :climbed(report.grade)
   state.entries.put(viewer.key(id), Private(tx.user_id, entry))
   state.reports.insert(viewer.key(id), Private(tx.user_id, report))
+  update_standing(edit state, tx, entry, report)
+}
+
+fn update_standing(edit state: State, tx: Tx, entry: Entry, report: Report) {
+  setter = tx.members.get(tx.user_id) else return  // They've left, and their rows are about to go.
+  standing = Standing {
+    setter_name: setter.name,
+    route_name: entry.route.name,
+    nightfall: entry.nightfall,
+    grade: report.grade,
+    points: score.points_for(state.brief(entry.week).requested_grade, entry.route.line, report),
+  }
+
+  key = (tx.user_id, entry.week)
+  if state.standings.get(key) is some(best) and not standing.beats(best) { return }
+  state.standings.put(key, standing)
 }

@@ -9,6 +9,7 @@ import ./moves { Climber, Limb, Step }
 import ./report { Climb, Report }
 import ./rock { Hold, Stance }
 import ./route { Route, Spot }
+import ./score
 import ./shortcuts { Shortcut }
 import ./state { database }
 
@@ -38,6 +39,7 @@ data ReportView {
   route: Text,
   requested_grade: Grade,
   grade: Grade?,
+  points: Int,
   ascents: List<AscentView>,
   retreats: List<RetreatView>,
 }
@@ -79,6 +81,7 @@ fn show(caller: SignedIn<Text>, request: Request, id: Str) -> ReportView {
     route: route.name,
     requested_grade: brief.requested_grade,
     grade: report.grade,
+    points: score.points_for(brief.requested_grade, route.line, report),
     ascents: [],
     retreats: [],
   }

@@ -27,9 +27,35 @@ pub EntryIndexes is store.Indexes<EntryKey, Private<Entry>> {
   }
 }
 
+// A setter's best route of a week. Every setter may see this much of it.
+pub data Standing {
+  setter_name: Text,
+  route_name: Text,
+  nightfall: Moment,
+  grade: Grade?,
+  points: Size,
+}
+
+// Reports may be saved in any order, so a tie goes to the earlier night and not the earlier save.
+pub fn Standing.beats(self, other: Standing) -> Bool {
+  @points > other.points or (@points == other.points and @nightfall < other.nightfall)
+}
+
+pub type StandingKey = (Text, Date)  // the setter and the week
+
+pub data StandingIndexes { best_first: store.Index<(Date, Int, Moment)> }
+
+pub StandingIndexes is store.Indexes<StandingKey, Standing> {
+  fn add_keys(edit self, key: StandingKey, standing: Standing) {
+    @best_first.add((key.1, -standing.points, standing.nightfall))
+  }
+}
+
 pub type State {
   briefs: store.Table<Date, Brief> = store.Table(),  // by week
   pub entries: store.Table<EntryKey, Private<Entry>, store.InMemory, EntryIndexes> = store.Table(),
+  pub standings: store.Table<StandingKey, Standing, store.InMemory, StandingIndexes> =
+    store.Table(),
 
   // These have every move of every climber, and are kept for good, so they're on disk.
   pub reports: store.Table<EntryKey, Private<Report>, store.OnDisk> = store.Table(),
@@ -52,8 +78,9 @@ pub fn State.keep_brief(edit self, week: Date) -> Brief {
 // Deletes what a removed member has saved. The library calls it as that member.
 pub fn State.remove_member(edit self, edit tx: Tx, _member_id: Str) {
   // A new table won't compile until it's listed here.
-  State { briefs: _, entries: _, reports: _ } = self
+  State { briefs: _, entries: _, standings: _, reports: _ } = self
   _ = @entries.remove_range(:under(tx.user_id))
+  _ = @standings.remove_range(:under(tx.user_id))
   _ = @reports.remove_range(:under(tx.user_id))
 }
 
@@ -64,7 +91,8 @@ pub State is saved_state.Stored {
   // This runs after every change, whichever route or job made it. If a rule is broken, nothing is
   // saved.
   fn rules(before: State, after: State, edit tx: Tx) {
-    State { briefs, entries, reports } = after  // A new table won't compile until it's listed here.
+    // A new table won't compile until it's listed here.
+    State { briefs, entries, standings, reports } = after
 
     tx.guard_rule("a week's brief never changes", briefs.all_old_rows(before.briefs, _ => false))
 
@@ -101,6 +129,16 @@ pub State is saved_state.Stored {
     })
 
     tx.guard_rule("a report is its setter's, and never changes", kept)
+
+    improved = standings.all_changes(before.standings, ((setter, _), old_row, new_row) => {
+      setter == tx.user_id and match (old_row, new_row) {
+        (some(was), some(now)) => now.points >= was.points
+        (some(_), none) => entries.count_under(setter) == 0
+        (none, _) => true
+      }
+    })
+
+    tx.guard_rule("a standing is its setter's, and never gets worse", improved)
   }
 }
 

@@ -9,12 +9,13 @@ const evening = Moment.epoch()
 const midnight = evening + 1h
 
 // Returns whether the rules let `user_id` make this edit, starting from a State in which Ann has
-// one entry for midnight, and a report on it.
+// one entry for midnight, with a report and 100 points.
 fn is_allowed(user_id: Str, make_edit: fn(edit State), now: Moment = evening) -> Bool {
   var before = State {}
   _ = before.keep_brief(week)
   save(edit before, "ann", "1", an_entry())
   save_report(edit before, "ann", "1", 5)
+  save_standing(edit before, "ann", 100)
   var after = copy before, tx = saved_state.fake_tx(user_id, now)
   make_edit(edit after)
   saved_state.run_rules(before, after, edit tx)
@@ -89,14 +90,35 @@ test "a report is its setter's, and never changes" {
   expect not is_allowed("ann", state => state.reports.remove(("ann", "1")))
 }
 
+fn save_standing(edit state: State, setter: Str, points: Size) {
+  standing = Standing {
+    setter_name: setter,
+    route_name: "Arete",
+    nightfall: midnight,
+    grade: 5,
+    points,
+  }
+
+  state.standings.put((setter, week), standing)
+}
+
+test "a standing is its setter's, and never gets worse" {
+  expect is_allowed("ann", state => save_standing(edit state, "ann", 101))
+  expect not is_allowed("bo", state => save_standing(edit state, "ann", 101))
+  expect not is_allowed("ann", state => save_standing(edit state, "ann", 99))
+  expect not is_allowed("ann", state => state.standings.remove(("ann", week)))
+}
+
 test "a removed member's routes are deleted, and nobody else's are" {
   var state = State {}, tx = saved_state.fake_tx("ann", Moment.epoch())
   for setter in ["ann", "bo"] {
     save(edit state, setter, "1", an_entry())
     save_report(edit state, setter, "1", 5)
+    save_standing(edit state, setter, 100)
   }
 
   state.remove_member(edit tx, "ann")
   expect state.entries.size() == 1 and state.entries.has(("bo", "1"))
   expect state.reports.size() == 1 and state.reports.has(("bo", "1"))
+  expect state.standings.size() == 1 and state.standings.has(("bo", week))
 }
