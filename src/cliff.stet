@@ -52,11 +52,9 @@ fn invent_face(edit rng: random.Rng) -> Face {
 
   // The patches are spread up the face, and stay clear of the start and the finish.
   for y in [250, 350, 450, 550, 650] {
-    face.weak_patches.push(WeakPatch {
-      x: round_between(edit rng, 40, 360),
-      y: y + round_between(edit rng, -20, 20),
-      radius: round_between(edit rng, 40, 70),
-    })
+    radius = round_between(edit rng, 40, 70)
+    x = round_between(edit rng, radius, rock.width - radius)
+    face.weak_patches.push(WeakPatch { x, y: y + round_between(edit rng, -20, 20), radius })
   }
 
   while face.natural_holds.size < natural_hold_count {

@@ -265,6 +265,21 @@ test "a setter who leaves as night falls is gone from the standings" with scenar
   })
 }
 
+test "a face and a climbed route can be drawn, and a route's name can't add markup" with scenarios {
+  with_short_nights(() => {
+    face = anonymous().get("/weeks/current/picture")
+    expect face.header("content-type").starts_with("image/svg+xml")
+    expect face.body.count(">weak<") == 5
+
+    ann = sign_up("ann")
+    path = enter_ladder(ann, "<script>")
+    grade = wait_for_report(ann, path).int_at("grade")
+    svg = ann.get("{path}/picture").body
+    expect svg.contains("&lt;script&gt;: grade {grade}") and not svg.contains("<script")
+    expect svg.count("at move") == 5
+  })
+}
+
 // The next tests find each handler by themselves, starting from this setter.
 fn set_up_setter(name: Str) -> Customer {
   (owner, spare) = (sign_up(name), log_in(name))

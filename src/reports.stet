@@ -1,11 +1,12 @@
 // The handlers that give a setter the climbers' report on a route.
 import error
 import json { Json }
-import server/http { Request, SignedIn }
+import server/http { Request, Response, SignedIn }
 import server/verbs { Verbs }
 import ./access
 import ./cliff { Brief, Grade }
 import ./moves { Climber, Limb, Step }
+import ./picture
 import ./report { Climb, Report }
 import ./rock { Hold, Stance }
 import ./route { Route, Spot }
@@ -16,6 +17,7 @@ import ./state { database }
 pub fn add_routes(edit router: http.Router<Text>) {
   router.read("GET /routes/:id/report", show)
   router.read("GET /routes/:id/climbs/:climber", show_replay)
+  router.read("GET /routes/:id/picture", draw)
 }
 
 // A route with its report, and the brief that it was set for.
@@ -126,4 +128,9 @@ fn show_replay(caller: SignedIn<Text>, request: Request, id: Str, climber: Str) 
     start,
     moves: List.filled_by(climb.steps.size, at => move_view(climb, start, at)),
   }
+}
+
+fn draw(caller: SignedIn<Text>, request: Request, id: Str) -> Response {
+  Climbed { brief, route, report } = find_climbed(caller, request, id)
+  picture.respond(picture.of_report(brief, route, report))
 }

@@ -2,11 +2,12 @@
 import error
 import json { Json }
 import time { Date }
-import server/http { Anyone }
+import server/http { Anyone, Response }
 import server/verbs { Verbs }
 import ./cliff { Grade, Kit }
 import ./entries { NewRoute }
 import ./moves { Climber }
+import ./picture
 import ./rock { Face }
 import ./route { Route }
 import ./sample
@@ -15,6 +16,7 @@ import ./state { database }
 pub fn add_routes(edit router: http.Router<Text>) {
   router.read("GET /weeks/:week", show)
   router.read("GET /weeks/:week/sample", show_sample)
+  router.read("GET /weeks/:week/picture", draw)
   router.read("GET /climbers", list_climbers)
 }
 
@@ -49,6 +51,10 @@ fn show(_: Anyone, week: Str) -> WeekView {
     height: rock.height,
     face: brief.face,
   }
+}
+
+fn draw(_: Anyone, week: Str) -> Response {
+  picture.respond(picture.of_brief(database.state().brief(week_named(week, Clock.now()))))
 }
 
 // The reply can be put to /routes/tonight as it is.
