@@ -5,6 +5,7 @@ import settings
 import time { Date }
 import server/http { Request, Response, SignedIn }
 import server/private_rows { Private }
+import server/saved_state { Tx }
 import server/verbs { Verbs }
 import ./access { Viewer }
 import ./cliff { Grade, Kit, NightGap }
@@ -57,26 +58,34 @@ fn enter(caller: SignedIn<Text>, request: Request, new: NewRoute) -> Response {
       fail error.conflict("only the current week is open", code: "week_not_open")
     }
 
-    brief = state.keep_brief(week)
     route = Route { name: new.name, holds: new.holds, line: new.line }
-    if route.flaw(brief) is some(flaw) { fail refusal(flaw, brief.kit) }
+    nightfall = cliff.next_nightfall(tx.now, gap)
+    (id, entry) = match entry_for_night(state, viewer, nightfall) {
+      some((earlier_id, earlier)) => (earlier_id, Entry { ..earlier, route })
+      none => (new_entry_id(state, edit tx), Entry { week, nightfall, route })
+    }
 
-    entry = Entry { week, nightfall: cliff.next_nightfall(tx.now, gap), route }
-    id = id_to_replace(state, viewer, entry.nightfall, tx.now) else tx.new_id()
+    // Tonight's route can have been climbed already only if the clock has been set back.
+    if not entry.can_change(tx.now) {
+      fail error.conflict("the climbers have already set out", code: "too_late")
+    }
+
+    brief = state.keep_brief(entry.week)
+    if entry.route.flaw(brief) is some(flaw) { fail refusal(flaw, brief.kit) }
+
     state.entries.put(viewer.key(id), Private(tx.user_id, entry))
     http.json_of(200, view_of(id, entry))
   })
 }
 
-fn id_to_replace(state: State, viewer: Viewer, nightfall: Moment, now: Moment) -> Text? {
+fn entry_for_night(state: State, viewer: Viewer, nightfall: Moment) -> (Text, Entry)? {
   ((_, id), _) = try state.entries.find(it => it.by_night, (viewer.setter(), nightfall))
-  earlier = access.entry(state, viewer, id) else panic("a setter can read their own entry")
+  (id, access.entry(state, viewer, id) else panic("a setter can read their own entry"))
+}
 
-  // This takes a clock that has been set back.
-  if not earlier.can_change(now) {
-    fail error.conflict("the climbers have already set out", code: "too_late")
-  }
-
+fn new_entry_id(state: State, edit tx: Tx) -> Text {
+  id = tx.new_id()
+  if state.entries.has((tx.user_id, id)) { panic("a new id isn't in use") }
   id
 }
 

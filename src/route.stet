@@ -25,10 +25,14 @@ pub type Flaw =
 
 // Returns the first rule of setting that the route breaks.
 pub fn Route.flaw(self, brief: Brief) -> Flaw? {
+  claim if result is none { is_allowed(@holds, brief) }
+
   placement_flaw(@holds, brief) else @line_flaw(brief.face)
 }
 
 fn placement_flaw(placed: [Hold], brief: Brief) -> Flaw? {
+  claim if result is none { is_allowed(placed, brief) }
+
   if placed.count(hold => hold.kind is :rung) > brief.kit.rungs { return :too_many_rungs }
   if placed.count(hold => hold.kind is not :rung) > brief.kit.holds { return :too_many_holds }
 
@@ -40,6 +44,18 @@ fn placement_flaw(placed: [Hold], brief: Brief) -> Flaw? {
   }
 
   none
+}
+
+// The spec's two rules of setting, for the claims.
+spec fn is_allowed(placed: [Hold], brief: Brief) -> Bool {
+  placed.count(hold => hold.kind is :rung) <= brief.kit.rungs
+    and placed.count(hold => hold.kind is not :rung) <= brief.kit.holds
+    and every hold in placed {
+      every patch in brief.face.weak_patches {
+        (hold.x - patch.x) * (hold.x - patch.x) + (hold.y - patch.y) * (hold.y - patch.y)
+          > patch.radius * patch.radius
+      }
+    }
 }
 
 fn Route.line_flaw(self, face: Face) -> Flaw? {

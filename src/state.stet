@@ -88,20 +88,24 @@ pub State is saved_state.Stored {
   keeps_members = true
   keeps_jobs = true
 
-  // This runs after every change, whichever route or job made it. If a rule is broken, nothing is
-  // saved.
+  // This runs after every change, whichever handler or job made it. If a rule were broken, nothing
+  // would be saved, and each is also proved of every change that the program can make.
   fn rules(before: State, after: State, edit tx: Tx) {
     // A new table won't compile until it's listed here.
     State { briefs, entries, standings, reports } = after
 
-    tx.guard_rule("a week's brief never changes", briefs.all_old_rows(before.briefs, _ => false))
+    briefs_fixed = briefs.all_old_rows(before.briefs, _ => false)
+    kept_briefs_fixed = tx.keeps_rule("a week's brief never changes", briefs_fixed)
+    proved require kept_briefs_fixed
 
     only_own = entries.all_changes(before.entries, ((setter, _), _, _) => setter == tx.user_id)
-    tx.guard_rule("a setter can change only their own routes", only_own)
+    kept_only_own = tx.keeps_rule("a setter can change only their own routes", only_own)
+    proved require kept_only_own
 
     // An entry's owner decides who can read it.
     true_owner = entries.all_new_values(before.entries, row => row.owner, id => id == tx.user_id)
-    tx.guard_rule("a route belongs to its setter", true_owner)
+    kept_true_owner = tx.keeps_rule("a route belongs to its setter", true_owner)
+    proved require kept_true_owner
 
     in_time = entries.all_changes(before.entries, ((setter, _), old_row, new_row) => {
       setter_has_left = entries.count_under(setter) == 0
@@ -109,7 +113,8 @@ pub State is saved_state.Stored {
       setter_has_left or is_in_time(old_row?.read(reader), new_row?.read(reader), tx.now)
     })
 
-    tx.guard_rule("a route can't change after nightfall", in_time)
+    kept_in_time = tx.keeps_rule("a route can't change after nightfall", in_time)
+    proved require kept_in_time
 
     allowed = entries.all_changes(before.entries, ((setter, _), old_row, new_row) => {
       reader = private_rows.read_as(setter)
@@ -118,17 +123,19 @@ pub State is saved_state.Stored {
         or (briefs.get(entry.week) is some(brief) and entry.route.flaw(brief) is none)
     })
 
-    tx.guard_rule("a route keeps to its week's rules of setting", allowed)
+    kept_allowed = tx.keeps_rule("a route keeps to its week's rules of setting", allowed)
+    proved require kept_allowed
 
     // A report is added for one of the setter's routes, and goes only when that does.
-    kept = reports.all_changes(before.reports, (key, old_row, new_row) => {
+    reports_fixed = reports.all_changes(before.reports, (key, old_row, new_row) => {
       key.0 == tx.user_id and match new_row {
         some(row) => old_row is none and row.owner == key.0 and entries.has(key)
         none => not entries.has(key)
       }
     })
 
-    tx.guard_rule("a report is its setter's, and never changes", kept)
+    kept_reports_fixed = tx.keeps_rule("a report is its setter's, and never changes", reports_fixed)
+    proved require kept_reports_fixed
 
     improved = standings.all_changes(before.standings, ((setter, _), old_row, new_row) => {
       setter == tx.user_id and match (old_row, new_row) {
@@ -138,7 +145,8 @@ pub State is saved_state.Stored {
       }
     })
 
-    tx.guard_rule("a standing is its setter's, and never gets worse", improved)
+    kept_improved = tx.keeps_rule("a standing is its setter's, and never gets worse", improved)
+    proved require kept_improved
   }
 }
 
