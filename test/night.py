@@ -1,0 +1,98 @@
+#!/usr/bin/env python3
+"""Runs the built server through one night of the slowest routes, with a crash in the middle.
+
+A route is slowest when the whole kit is packed into one cluster, which has the most stances.
+"""
+import json
+import math
+import os
+import subprocess
+import time
+import urllib.error
+import urllib.request
+
+SETTERS = 4
+
+
+def start():
+    settings = {**os.environ, "NIGHT_SECONDS": "2"}
+    server = subprocess.Popen([os.environ["PROGRAM"]], env=settings, stdout=subprocess.PIPE)
+    assert server.stdout.readline().startswith(b"ready"), "the server didn't start"
+    return server
+
+
+def call(method, path, body=None, token=None):
+    headers = {"content-type": "application/json"}
+    if token:
+        headers["authorization"] = f"Bearer {token}"
+    data = None if body is None else json.dumps(body).encode()
+    request = urllib.request.Request(os.environ["URL"].rstrip("/") + path, data, headers, method=method)
+    try:
+        reply = urllib.request.urlopen(request, timeout=30)
+    except urllib.error.HTTPError as refusal:
+        reply = refusal
+    return reply.status, json.load(reply)
+
+
+def gap(a, b):
+    return math.hypot(a["x"] - b["x"], a["y"] - b["y"])
+
+
+def cluster(week):
+    face, kit = week["face"], week["kit"]
+    kinds = ["rung"] * kit["rungs"] + ["edge"] * kit["holds"]
+    there = [*face["start"].values(), *face["natural_holds"]]
+    spots = [{"x": x, "y": y} for x in range(0, 401, 5) for y in range(30, 741, 5)]
+    holds = []
+    for spot in sorted(spots, key=lambda it: gap(it, face["start"]["left_hand"])):
+        is_sound = all(gap(spot, patch) > patch["radius"] for patch in face["weak_patches"])
+        if kinds and is_sound and all(gap(spot, hold) >= 30 for hold in there + holds):
+            holds.append({**spot, "kind": kinds.pop()})
+    line = [{"x": hold["x"], "y": hold["y"]} for hold in holds]
+    return {"week": week["week"], "name": "n" * 80, "holds": holds, "line": line}
+
+
+def enter_cluster(token):
+    status, entry = call("PUT", "/routes/tonight", cluster(call("GET", "/weeks/current")[1]), token)
+    if status == 409 and entry["error"] == "week_not_open":  # A new week began between the calls.
+        return enter_cluster(token)
+    assert status == 200, entry
+    return f"/routes/{entry['id']}"
+
+
+def wait_until_past(path, token, statuses):
+    deadline = time.monotonic() + 120
+    while call("GET", path, token=token)[1]["status"] in statuses:
+        assert time.monotonic() < deadline, f"{path} is stuck"
+        time.sleep(0.05)
+
+
+server = start()
+try:
+    logins = [{"name": f"setter{n}", "password": "a long password"} for n in range(SETTERS)]
+    tokens = [call("POST", "/join", login)[1]["token"] for login in logins]
+    entries = [(enter_cluster(token), token) for token in tokens]
+
+    # The largest body is refused for what it asks.
+    week = call("GET", "/weeks/current")[1]
+    too_many = {**cluster(week), "holds": [{"x": 1, "y": 50, "kind": "jug"}] * 1900}
+    status, refusal = call("PUT", "/routes/tonight", too_many, tokens[0])
+    assert (status, refusal["error"]) == (422, "too_many_holds"), refusal
+
+    wait_until_past(*entries[-1], ["waiting"])
+    server.kill()
+    server.wait()
+    server = start()
+
+    for entry in entries:
+        wait_until_past(*entry, ["waiting", "climbing"])
+    reports = [call("GET", f"{path}/report", token=token)[1] for path, token in entries]
+    assert all(len(it["ascents"]) + len(it["retreats"]) == 5 for it in reports), reports
+
+    server.terminate()
+    assert server.wait(timeout=30) == 0, "the server didn't stop cleanly"
+    server = start()
+    assert reports == [call("GET", f"{path}/report", token=token)[1] for path, token in entries]
+finally:
+    server.kill()
+    server.wait()
