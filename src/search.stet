@@ -3,7 +3,6 @@
 // She explores stances, cheapest first. It isn't enough to visit each once, since a dearer way to a
 // stance may pass a rest and leave her fresh enough to finish. So she goes on from a stance again
 // whenever she reaches it less tired than before.
-import arrays
 import ./moves { Climber, Limb, Move }
 import ./replay { Wall }
 import ./rock { Stance }
@@ -117,8 +116,13 @@ fn moves_to(wall: Wall, trail: [Arrival], end: Size) -> List<Move> {
 }
 
 fn places_of(wall: Wall, stance: Stance) -> Places {
-  holds = [stance.left_hand, stance.right_hand, stance.left_foot, stance.right_foot]
-  arrays.map(holds, hold => u8(wall.holds.find(hold) else panic("the start is on the wall")))
+  var places: Places = [0; 4]
+  for limb in Limb.all {
+    place = wall.holds.find(moves.hold_of(stance, limb)) else panic("the start is on the wall")
+    places[Int(limb)] = u8(place)
+  }
+
+  places
 }
 
 fn stance_at(wall: Wall, places: Places) -> Stance {
