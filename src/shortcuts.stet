@@ -2,7 +2,7 @@
 // just stood on was skipped.
 import json { Json }
 import ./moves { Step }
-import ./rock { Face }
+import ./rock { Face, Hold }
 import ./route { Spot }
 
 // A run of the line's holds that she did without. `after` and `before` are the holds on either side
@@ -29,15 +29,21 @@ fn is_between_ends(face: Face, spot: Spot) -> Bool {
 
 pub spec fn is_line_taken(face: Face, steps: [Step], taken: [Spot]) -> Bool {
   every spot: Spot {
-    taken.has(spot) == (is_between_ends(face, spot) and steps.any(step => takes(step, spot)))
+    taken.has(spot) == (not is_an_end(face, spot) and steps.any(step => takes(step, spot)))
   }
 }
 
-spec fn takes(step: Step, spot: Spot) -> Bool {
-  step.move.limb is :left_hand | :right_hand
-    and step.move.to.x == spot.x
-    and step.move.to.y == spot.y
+spec fn is_an_end(face: Face, spot: Spot) -> Bool {
+  is_at(face.start.left_hand, spot)
+    or is_at(face.start.right_hand, spot)
+    or is_at(face.finish, spot)
 }
+
+spec fn takes(step: Step, spot: Spot) -> Bool {
+  step.move.limb is :left_hand | :right_hand and is_at(step.move.to, spot)
+}
+
+spec fn is_at(hold: Hold, spot: Spot) -> Bool { hold.x == spot.x and hold.y == spot.y }
 
 pub fn shortcuts(face: Face, intended: [Spot], taken: [Spot]) -> List<Shortcut> {
   claim result.flat_map(it => it.skipped) == intended.filter(spot => not taken.has(spot))
