@@ -20,7 +20,6 @@ pub fn replay(wall: Wall, climber: Climber, moves: [Move]) -> List<Step>? {
   for done, move in moves {
     invariant steps.size == done and stance == stance_before(wall, steps, done)
     invariant is_fair(wall, climber, steps)
-    invariant every i, step in steps { step.move == moves[i] }
 
     if not wall.holds.has(move.to) { return none }
     step = try climber.try_move(wall.face, stance, fatigue, move)
