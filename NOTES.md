@@ -17,3 +17,16 @@ The spec is a short brief, so these were decided without the owner.
 5. Nobody places more rungs or holds than the week allows, or puts one in weak rock.
 6. The route that I left at nightfall is the one that's climbed, and its report is never lost or changed.
 7. No rival can see or change my routes.
+
+## Other rules
+- Weeks begin on Monday at midnight UTC. A week isn't shown before it begins, and only the current one takes routes. A route that's entered on Sunday is climbed as the week ends, and counts for it.
+- A week's face follows from its date, so every server has the same one. It's saved with the week's first route, and a later release can't change it.
+- A route is climbed once. A setter who enters nothing for a night gets no report for it.
+- A night that the server misses is made up when it next starts.
+- A route's name has 1 to 80 characters. Its line has at least one hold, names none twice, and leaves out the start and the finish.
+- A hold is in weak rock if its center is inside a patch or on its rim.
+- Both of a climber's feet stay at least 50 cm below both hands, and a left limb crosses at most 30 cm past the right one. She may move down or sideways. She can't jump, or stand on bare rock.
+- Only hands keep to a line, in any order. A hold that she only stood on counts as skipped. A shortcut is reported even if it wasn't easier than the line, and only for an ascent.
+- A climber who can't finish goes as high as her two hands can get. That can be replayed too, but it has no grade.
+- Setters with equal points share a rank, and the earlier night is listed first. Of one setter's equal routes, the earlier stands.
+- Anyone may join. Deleting an account deletes its routes, reports and standings, including those of past weeks.

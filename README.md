@@ -1,3 +1,77 @@
 # Setting the Crag
 
-A route setting game, as an HTTP service. Setters place holds on a rock face, and simulated climbers of different sizes work out their own ways up.
+A route setting game, as an HTTP service. Each week brings a new rock face and a requested grade. You place rungs and holds on it, and say which line you intend. Overnight, five simulated climbers of different sizes work out their own ways up, and you get each ascent, its hardest move and any shortcut that skipped your line.
+
+## Running it
+
+    stet build
+    NIGHT_SECONDS=5 tmp/main
+
+It listens on http://127.0.0.1:8080 (set `HOST` and `PORT` to change that), and keeps its data in data/ (or `DATA`). Night falls at midnight UTC. To try it without waiting, set `NIGHT_SECONDS` as above, to any number that divides a day.
+
+This signs up, enters the week's sample route with its jugs changed to edges, and reads the result:
+
+    U=http://127.0.0.1:8080
+    AUTH="Authorization: Bearer $(curl -s $U/join --json '{"name": "ann", "password": "a long password"}' | jq -r .token)"
+    curl -s $U/weeks/current/picture > face.svg
+    curl -s $U/weeks/current/sample | sed 's/"jug"/"edge"/g' > route.json
+    ID=$(curl -s -X PUT $U/routes/tonight -H "$AUTH" --json @route.json | jq -r .id)
+    sleep 7
+    curl -s $U/routes/$ID/report -H "$AUTH" | jq '{requested_grade, grade, points}'
+    curl -s $U/routes/$ID/climbs/pia -H "$AUTH" | jq -c '.moves[] | [.limb, .to, .strain, .rests]'
+    curl -s $U/routes/$ID/picture -H "$AUTH" > route.svg
+    curl -s $U/weeks/current/standings -H "$AUTH"
+
+| Request | What it does |
+|-|-|
+| `POST /join`, `POST /login` | Take a `name` and a `password`, and return a `token` |
+| `GET /climbers` | Each climber's size, strength and stamina |
+| `GET /weeks/:week` | The face, the kit and the requested grade. A week is `current`, or its Monday's date |
+| `GET /weeks/:week/picture`, `/sample` | The face as SVG, and a plain route up it to start from |
+| **With a token** | |
+| `PUT /routes/tonight` | Enters or replaces your route for the coming night: `{week, name, holds: [{x, y, kind}], line: [{x, y}]}` |
+| `GET /routes`, `GET /routes/:id` | Your routes, each `waiting`, `climbing` or `climbed` |
+| `GET /routes/:id/report` | The grade, your points, each ascent with its hardest move and shortcuts, and where the others turned back |
+| `GET /routes/:id/climbs/:climber` | Her climb hold by hold, with all four limbs after each move |
+| `GET /routes/:id/picture` | Each climber at her hardest move, as SVG |
+| `GET /weeks/:week/standings` | The setters, ranked by their best route of the week |
+| `POST /logout`, `DELETE /me` | End the session, or delete the account |
+
+A list takes `?limit=` and `?from=`, which is the last page's `next`. A refusal is `{error, message}`.
+
+## The game
+
+**Setting.** The face is 400 cm wide and 800 high, with `y` up from the ground. It has a start, a finish and some natural holds, which any climber may use. The week's kit limits your rungs, and your holds of all other kinds together. Each has to be outside the weak patches, at least 30 cm from any other, and at least 30 cm above the ground and below the finish. Your `line` lists the holds, placed or natural, that you mean the hands to take between the start and the finish.
+
+| Kind | rung | jug | edge | pocket | sloper | crimp | chip |
+|-|-|-|-|-|-|-|-|
+| Strain to hang from | 0 | 4 | 10 | 14 | 18 | 22 | feet only |
+| Strain to stand on | 0 | 1 | 2 | 5 | 4 | 3 | 4 |
+| Wide enough for both hands or both feet | yes | yes | yes | no | yes | no | no |
+
+**Climbing.** A climber's `reach` limits how far a hand can be from a foot, her `span` one hand from the other, and her `stride` her feet. A move's strain comes from the holds that carry her and the one she catches, the slope, and how stretched, bunched up or off balance she is. It can't be more than her `strength`. A fifth of it adds to her fatigue, which can't pass her `stamina`. She rests, and loses all of that, when both feet are on wide holds and a hand is on a rung, or on a jug that isn't on an overhang. She has finished when both hands are on the finish.
+
+**Grading.** Each climber takes the way whose hardest move is easiest, and of those the one with the least strain in all. Her grade is 1 for a hardest strain of 0 to 4, 2 for 5 to 9, and so on. The route gets the lowest of their grades.
+
+**Scoring.** The requested grade earns 300 points, one grade off 200, and two off 100. Each ascent adds 10, and up to 10 more as the holds that her hands took match your line. A route that nobody gets up has no grade and no points.
+
+## What's proved, and what isn't
+
+**Proved**
+- An ascent is a climb that ends with both hands on the finish. Its hardest move is one of greatest strain, and its grade comes from that. The route's grade is the lowest of its ascents'.
+- The holds that an ascent's shortcuts list as skipped are exactly those of your line that her hands never took.
+- A route that's accepted is within the week's kit, and has no hold in weak rock. No request or job can save one that hasn't passed that check.
+- No request or job changes a route after its nightfall, a saved report or a saved week's face, lowers a setter's points for a week, or changes one setter's rows on behalf of another. A setter's routes, reports and standings are removed only when all of their routes are, as on deleting the account.
+- A saved route or report is opened only as its setter, by the night's climbers, or by the store's own rules. The standings show every setter a route's name, grade and points.
+
+The proofs about saved data take the store's library on trust.
+
+**Checked on every climb.** The search's moves are replayed before they're reported. It's proved that whatever passes the replay goes on from the start one limb at a time, on holds that are there, and within her reach and strength.
+
+**Only tested**
+- That no easier way exists than the one she finds. The search is compared with a slow, plain one on small random faces.
+- The amounts of strain and fatigue, resting, the holds on either side of a shortcut, points and ranks.
+- That allowed routes are accepted, that holds keep their spacing, and that each week's sample can be climbed.
+- That the JSON and the pictures show what was saved, that sign-in keeps setters apart, and that every entered route gets its report despite crashes and a failing disk.
+
+A route takes about 0.1 s to climb. The slowest that was found, with the whole kit in one cluster, takes under 3 s and 20 MB.
