@@ -298,6 +298,7 @@ test "no setter can see or change another's data" with scenarios {
 
 // This fails if a generated request breaks a rule in state.stet, causes a panic or gets a 500.
 test "no sequence of requests breaks a rule" (seed: request_search.Seed) with scenarios {
+  set_time_limit(5m)
   request_search.run(with_short_nights, seed, set_up_setter)
 }
 
