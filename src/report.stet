@@ -66,7 +66,8 @@ fn ascent_of(face: Face, line: [Spot], steps: [Step]) -> Ascent? {
 
 // The climb can be replayed on this route, and what's said about it matches its steps.
 spec fn is_true_account(face: Face, route: Route, climb: Climb) -> Bool {
-  replay.is_fair(Wall(face, route.holds), climb.climber, climb.steps)
+  replay.is_fair(face, climb.climber, climb.steps)
+    and (every step in climb.steps { replay.is_on_route(face, route.holds, step.move.to) })
     and (climb.ascent is not none) == ends_at_finish(face, climb.steps)
     and if climb.ascent is some(ascent) { describes(face, route.line, climb.steps, ascent) }
 }
