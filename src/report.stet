@@ -38,6 +38,18 @@ pub fn report_on(face: Face, route: Route) -> Report {
   Report { grade: climbs.filter_map(climb => climb.ascent?.grade).min(), climbs }
 }
 
+// Two routes with the same holds are climbed and graded alike, whatever lines were intended.
+pub proof fn the_line_is_ignored(face: Face, a: Route, b: Route) {
+  require a.holds == b.holds
+
+  claim if report_on(face, a) returns on_a {
+    if report_on(face, b) returns on_b {
+      on_a.grade == on_b.grade
+        and every i in 0..climbers.size { on_a.climbs[i].steps == on_b.climbs[i].steps }
+    }
+  }
+}
+
 fn send_up(face: Face, route: Route, climber: Climber) -> Climb {
   claim result.climber == climber and is_true_account(face, route, result)
 

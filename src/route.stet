@@ -1,6 +1,7 @@
 // A route, as its setter designed it, and the rules of setting.
 import json { Json }
 import ./cliff { Brief }
+import ./replay { is_on_route }
 import ./rock { Across, Face, Hold, Obstacle, Up }
 
 pub type RouteName = Text where 1 <= it.char_count() <= 80
@@ -25,19 +26,25 @@ pub type Flaw =
 
 // Returns the first rule of setting that the route breaks.
 pub fn Route.flaw(self, brief: Brief) -> Flaw? {
-  claim if result is none { is_allowed(@holds, brief) }
+  claim (result is none) == (is_allowed(@holds, brief) and is_a_line(@line, @holds, brief.face))
 
   placement_flaw(@holds, brief) else @line_flaw(brief.face)
 }
 
 fn placement_flaw(placed: [Hold], brief: Brief) -> Flaw? {
-  claim if result is none { is_allowed(placed, brief) }
+  claim (result is none) == is_allowed(placed, brief)
 
   if placed.count(hold => hold.kind is :rung) > brief.kit.rungs { return :too_many_rungs }
   if placed.count(hold => hold.kind is not :rung) > brief.kit.holds { return :too_many_holds }
 
   var others = brief.face.holds()
   for at, hold in placed {
+    invariant every other: Hold {
+      others.has(other) == is_on_route(brief.face, placed[..at], other)
+    }
+
+    invariant every i in 0..at { has_room(brief.face, placed[..i], placed[i]) }
+
     if hold.kind is :ground { return :not_in_kit(at) }
     if brief.face.obstacle_to(hold, others) is some(by) { return :blocked(at, by) }
     others.push(hold)
@@ -46,7 +53,7 @@ fn placement_flaw(placed: [Hold], brief: Brief) -> Flaw? {
   none
 }
 
-// The spec's two rules of setting, for the claims.
+// The rules of setting, for the claims.
 spec fn is_allowed(placed: [Hold], brief: Brief) -> Bool {
   placed.count(hold => hold.kind is :rung) <= brief.kit.rungs
     and placed.count(hold => hold.kind is not :rung) <= brief.kit.holds
@@ -56,9 +63,28 @@ spec fn is_allowed(placed: [Hold], brief: Brief) -> Bool {
           > patch.radius * patch.radius
       }
     }
+    and every i, hold in placed { has_room(brief.face, placed[..i], hold) }
+}
+
+spec fn has_room(face: Face, earlier: [Hold], hold: Hold) -> Bool {
+  hold.kind is not :ground and 30 <= hold.y <= face.finish.y - 30 and every other: Hold {
+    if is_on_route(face, earlier, other) {
+      (hold.x - other.x) * (hold.x - other.x) + (hold.y - other.y) * (hold.y - other.y) >= 30 * 30
+    }
+  }
+}
+
+spec fn is_a_line(line: [Spot], placed: [Hold], face: Face) -> Bool {
+  line.size > 0 and every i, spot in line {
+    not line[..i].has(spot) and any hold in face.natural_holds + placed {
+      hold.x == spot.x and hold.y == spot.y and hold.kind is not :chip | :ground
+    }
+  }
 }
 
 fn Route.line_flaw(self, face: Face) -> Flaw? {
+  claim (result is none) == is_a_line(@line, @holds, face)
+
   if @line.is_empty() { return :no_line }
   handholds = (face.natural_holds + @holds).filter(hold => hold.kind.takes_hands)
   for at, spot in @line {
