@@ -11,7 +11,6 @@ import server/private_rows { Private }
 import server/saved_state { Operator, Tx }
 import ./access
 import ./report { Report }
-import ./score
 import ./state { database, Entry, Standing, State }
 
 pub fn add_work(edit router: http.Router<Text>) {
@@ -69,8 +68,8 @@ fn send_out(edit state: State, edit tx: Tx, id: Str) {
 // Returns none if the setter has left since nightfall.
 fn climb(operator: Operator, outing: Outing) -> Report? {
   entry = try access.entry_to_climb(database.state(), operator, (outing.setter, outing.id))
-  face = database.state().brief(entry.week).face
-  cores.compute(() => report.report_on(face, entry.route))
+  brief = database.state().brief(entry.week)
+  cores.compute(() => report.report_on(brief, entry.route))
     else fail error.unavailable("the climbers were called back")
 }
 
@@ -90,7 +89,7 @@ fn update_standing(edit state: State, tx: Tx, entry: Entry, report: Report) {
     route_name: entry.route.name,
     nightfall: entry.nightfall,
     grade: report.grade,
-    points: score.points_for(state.brief(entry.week).requested_grade, entry.route.line, report),
+    points: report.points else panic("a new report has its points"),
   }
 
   key = (tx.user_id, entry.week)

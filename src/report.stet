@@ -1,9 +1,10 @@
 // Sending every climber up a route, and grading it.
-import ./cliff { Grade }
+import ./cliff { Brief, Grade }
 import ./moves { Climber, Step, climbers }
 import ./replay { Wall }
 import ./rock { Face, Stance }
 import ./route { Route, Spot }
+import ./score
 import ./search
 import ./shortcuts { Shortcut }
 
@@ -18,13 +19,14 @@ pub fn Climb.stance_after(self, move_count: Size, start: Stance) -> Stance {
 // `hardest` is the position of her hardest step, or of the first if several tie.
 pub data Ascent { grade: Grade, hardest: Size, line_taken: List<Spot>, shortcuts: List<Shortcut> }
 
-// A route that nobody gets up has no grade.
-pub data Report { grade: Grade?, climbs: List<Climb> }
+// A route that nobody gets up has no grade. The first release didn't save `points`, so read them
+// with `score.points_awarded`.
+pub data Report { grade: Grade?, climbs: List<Climb>, points: Size? = none }
 
-pub fn report_on(face: Face, route: Route) -> Report {
+pub fn report_on(brief: Brief, route: Route) -> Report {
   claim result.climbs.size == climbers.size
   claim every i, climb in result.climbs {
-    climb.climber == climbers[i] and is_true_account(face, route, climb)
+    climb.climber == climbers[i] and is_true_account(brief.face, route, climb)
   }
 
   // No ascent is easier than the route's grade, and one is that easy.
@@ -33,19 +35,31 @@ pub fn report_on(face: Face, route: Route) -> Report {
   }
 
   claim result.grade is none or any climb in result.climbs { climb.ascent?.grade == result.grade }
+  claim result.points is not none
 
-  climbs = climbers.map(climber => send_up(face, route, climber))
-  Report { grade: climbs.filter_map(climb => climb.ascent?.grade).min(), climbs }
+  climbs = climbers.map(climber => send_up(brief.face, route, climber))
+  grade = climbs.filter_map(climb => climb.ascent?.grade).min()
+  unscored = Report { grade, climbs }
+  Report { ..unscored, points: score.points_for(brief.requested_grade, route.line, unscored) }
 }
 
 // Two routes with the same holds are climbed and graded alike, whatever lines were intended.
-pub proof fn the_line_is_ignored(face: Face, a: Route, b: Route) {
+pub proof fn the_line_is_ignored(brief: Brief, a: Route, b: Route) {
   require a.holds == b.holds
 
-  claim if report_on(face, a) returns on_a {
-    if report_on(face, b) returns on_b {
+  claim if report_on(brief, a) returns on_a {
+    if report_on(brief, b) returns on_b {
       on_a.grade == on_b.grade
         and every i in 0..climbers.size { on_a.climbs[i].steps == on_b.climbs[i].steps }
+    }
+  }
+
+  prove if report_on(brief, a) returns on_a {
+    if report_on(brief, b) returns on_b {
+      every i in 0..climbers.size {
+        on_a.climbs[i].steps == on_b.climbs[i].steps
+          and on_a.climbs[i].ascent?.grade == on_b.climbs[i].ascent?.grade
+      }
     }
   }
 }

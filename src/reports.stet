@@ -83,7 +83,7 @@ fn show(caller: SignedIn<Text>, request: Request, id: Str) -> ReportView {
     route: route.name,
     requested_grade: brief.requested_grade,
     grade: report.grade,
-    points: score.points_for(brief.requested_grade, route.line, report),
+    points: score.points_awarded(brief.requested_grade, route.line, report),
     ascents: [],
     retreats: [],
   }

@@ -33,3 +33,8 @@ test "the worst route of a grade beats the best that's further from the request"
   expect points_for(7, line, report_of(7 + miss, 1, []))
     > points_for(7, line, report_of(6 - miss, climbers.size, line))
 }
+
+test "a report keeps the points that it was given, and one without any gets the first scoring" {
+  expect points_awarded(7, line, Report { ..report_of(7, 5, line), points: 123 }) == 123
+  expect points_awarded(7, line, report_of(8, 2, spots([200, 300, 350]))) == 228
+}
