@@ -60,6 +60,7 @@ const options = jobs.Options {
 fn send_out(edit state: State, edit tx: Tx, id: Str) {
   viewer = access.writer_for(tx)
   var entry = access.entry(state, viewer, id) else panic("a row that's due is there")
+  if entry.progress is not :waiting { panic("only a waiting route is due") }
   entry.progress = :climbing
   state.entries.put(viewer.key(id), Private(tx.user_id, entry))
   Outings {}.add(edit tx, viewer.setter(), Outing { setter: viewer.setter(), id })
@@ -76,6 +77,7 @@ fn climb(operator: Operator, outing: Outing) -> Report? {
 fn save_report(edit state: State, tx: Tx, id: Str, report: Report) {
   viewer = access.writer_for(tx)
   var entry = access.entry(state, viewer, id) else return  // The setter has left.
+  if entry.progress is not :climbing { panic("an outing's report is saved once") }
   entry.progress = :climbed(report.grade)
   state.entries.put(viewer.key(id), Private(tx.user_id, entry))
   state.reports.insert(viewer.key(id), Private(tx.user_id, report))

@@ -116,6 +116,14 @@ pub State is saved_state.Stored {
     kept_in_time = tx.keeps_rule("a route can't change after nightfall", in_time)
     proved require kept_in_time
 
+    in_order = entries.all_changes(before.entries, ((setter, _), old_row, new_row) => {
+      reader = private_rows.read_as(setter)
+      goes_forward(old_row?.read(reader)?.progress, new_row?.read(reader)?.progress)
+    })
+
+    kept_in_order = tx.keeps_rule("a route is climbed once, and stays climbed", in_order)
+    proved require kept_in_order
+
     allowed = entries.all_changes(before.entries, ((setter, _), old_row, new_row) => {
       reader = private_rows.read_as(setter)
       entry = new_row?.read(reader) else return true
@@ -137,6 +145,22 @@ pub State is saved_state.Stored {
     kept_reports_fixed = tx.keeps_rule("a report is its setter's, and never changes", reports_fixed)
     proved require kept_reports_fixed
 
+    // A route becomes climbed in the change that saves its report, and in no other.
+    has_report = entries.all_changes(before.entries, (key, old_row, new_row) => {
+      reader = private_rows.read_as(key.0)
+      progress = new_row?.read(reader)?.progress
+      progress is not some(:climbed(_))
+        or progress == old_row?.read(reader)?.progress
+        or after.has_reported_grade(key)
+    })
+
+    has_route = reports.all_changes(before.reports, (key, _, new_row) => {
+      new_row is none or after.has_reported_grade(key)
+    })
+
+    kept_graded = tx.keeps_rule("a climbed route has its report's grade", has_report and has_route)
+    proved require kept_graded
+
     improved = standings.all_changes(before.standings, ((setter, _), old_row, new_row) => {
       setter == tx.user_id and match (old_row, new_row) {
         (some(was), some(now)) => now.points >= was.points
@@ -147,6 +171,24 @@ pub State is saved_state.Stored {
 
     kept_improved = tx.keeps_rule("a standing is its setter's, and never gets worse", improved)
     proved require kept_improved
+  }
+}
+
+// Returns a route and its report, if both are there. Only the rules may call this.
+fn State.reported(self, key: EntryKey) -> (Entry, Report)? {
+  reader = private_rows.read_as(key.0)
+  (try @entries.get(key)?.read(reader), try @reports.get(key)?.read(reader))
+}
+
+fn State.has_reported_grade(self, key: EntryKey) -> Bool {
+  @reported(key) is some((entry, report)) and entry.progress == :climbed(report.grade)
+}
+
+fn goes_forward(before: Progress?, after: Progress?) -> Bool {
+  match (before, after) {
+    (some(:climbed(_)), some(_)) => after == before
+    (some(:climbing), some(:waiting)) => false
+    else => true
   }
 }
 

@@ -1,5 +1,6 @@
 // These tests break each rule in `State.rules` on purpose. The handlers never do, so nothing else
-// would notice if a rule were weakened or removed.
+// would notice if a rule were weakened or removed. Each expects its own rule to be the one that
+// refuses the edit, so that another can't cover for it.
 
 import ./rock { Hold }
 import ./sample
@@ -8,30 +9,61 @@ const week = cliff.week_at(Moment.epoch())
 const evening = Moment.epoch()
 const midnight = evening + 1h
 
-// Returns whether the rules let `user_id` make this edit, starting from a State in which Ann has
-// one entry for midnight, with a report and 100 points.
-fn is_allowed(user_id: Str, make_edit: fn(edit State), now: Moment = evening) -> Bool {
-  var before = State {}
-  _ = before.keep_brief(week)
-  save(edit before, "ann", "1", an_entry())
-  save_report(edit before, "ann", "1", 5)
-  save_standing(edit before, "ann", 100)
+// Ann's route "1" is waiting for midnight. Her "out" is being climbed, and her "done" has been,
+// which gave it grade 5 and her 100 points.
+fn usual_state() -> State {
+  var state = State {}
+  _ = state.keep_brief(week)
+  save(edit state, "ann", "1", an_entry())
+  save(edit state, "ann", "out", entry_out(:climbing))
+  save(edit state, "ann", "done", entry_done(:climbed(5)))
+  save_report(edit state, "ann", "done", 5)
+  save_standing(edit state, "ann", 100, midnight - 48h)
+  state
+}
+
+// Returns the rule that stops `user_id` from making this edit to the usual state, if one does.
+fn refusal(user_id: Str, make_edit: fn(edit State), now: Moment = evening) -> Text? {
+  before = usual_state()
   var after = copy before, tx = saved_state.fake_tx(user_id, now)
   make_edit(edit after)
   saved_state.run_rules(before, after, edit tx)
-  tx.broken_rule is none
+  (tx.broken_rule?.text()).map(line => copy Str(line))
 }
 
 fn an_entry() -> Entry {
   Entry { week, nightfall: midnight, route: sample.ladder(cliff.invent_brief(week)) }
 }
 
+fn entry_out(progress: Progress) -> Entry {
+  Entry { ..an_entry(), nightfall: midnight - 24h, progress }
+}
+
+fn entry_done(progress: Progress) -> Entry {
+  Entry { ..an_entry(), nightfall: midnight - 48h, progress }
+}
+
 fn save(edit state: State, setter: Str, id: Str, entry: Entry) {
   state.entries.put((setter, id), Private(setter, entry))
 }
 
+fn save_report(edit state: State, setter: Str, id: Str, grade: Grade, points: Size = 100) {
+  state.reports.put((setter, id), Private(setter, Report { grade, climbs: [], points }))
+}
+
+fn save_standing(edit state: State, setter: Str, points: Size, nightfall: Moment = midnight - 24h) {
+  standing = Standing { setter_name: setter, route_name: "The ladder", nightfall, grade: 5, points }
+  state.standings.put((setter, week), standing)
+}
+
+// Marks Ann's route "out" as climbed at grade 5, and saves its report.
+fn finish_outing(edit state: State, points: Size = 100) {
+  save(edit state, "ann", "out", entry_out(:climbed(5)))
+  save_report(edit state, "ann", "out", 5, points)
+}
+
 test "a week's brief never changes" {
-  expect not is_allowed("ann", state => state.briefs.remove(week))
+  expect refusal("ann", state => state.briefs.remove(week)) == "a week's brief never changes"
 }
 
 test "a saved brief is used in place of an invented one" {
@@ -41,72 +73,91 @@ test "a saved brief is used in place of an invented one" {
   expect state.brief(week) == saved and state.keep_brief(week) == saved
 }
 
+fn remove_anns_routes(edit state: State) { _ = state.entries.remove_range(:under("ann")) }
+
 test "a setter can change only their own routes" {
-  expect is_allowed("ann", state => state.entries.remove(("ann", "1")))
-  expect not is_allowed("bo", state => state.entries.remove(("ann", "1")))
-  expect not is_allowed("bo", state => save(edit state, "ann", "2", an_entry()))
+  rule = "a setter can change only their own routes"
+  expect refusal("ann", remove_anns_routes) is none
+  expect refusal("bo", remove_anns_routes) == rule
+  expect refusal("bo", state => save(edit state, "ann", "2", an_entry())) == rule
 }
 
 test "a route belongs to its setter" {
-  expect not is_allowed("bo", state => state.entries.put(("bo", "1"), Private("ann", an_entry())))
+  expect refusal("bo", state => state.entries.put(("bo", "1"), Private("ann", an_entry())))
+    == "a route belongs to its setter"
 }
 
 test "a route can't change after nightfall" {
+  rule = "a route can't change after nightfall"
   var renamed = an_entry()
   renamed.route.name = "Arete"
-  expect is_allowed("ann", state => save(edit state, "ann", "1", renamed))
-  expect not is_allowed("ann", state => save(edit state, "ann", "1", renamed), now: midnight)
-  expect not is_allowed("bo", state => save(edit state, "bo", "1", renamed), now: midnight)
+  expect refusal("ann", state => save(edit state, "ann", "1", renamed)) is none
+  expect refusal("ann", state => save(edit state, "ann", "1", renamed), now: midnight) == rule
+  expect refusal("bo", state => save(edit state, "bo", "1", renamed), now: midnight) == rule
 
   postponed = Entry { ..an_entry(), nightfall: midnight + 24h }
-  expect not is_allowed("ann", state => save(edit state, "ann", "1", postponed))
-  expect not is_allowed("ann", state => {
+  expect refusal("ann", state => save(edit state, "ann", "1", postponed)) == rule
+  expect rule == refusal("ann", state => {
     save(edit state, "ann", "2", postponed)
     state.entries.remove(("ann", "1"))
   })
+
+  // The clock has been set back to before the climbers went out.
+  swapped = Entry { ..entry_out(:climbing), route: renamed.route }
+  expect refusal("ann", state => save(edit state, "ann", "out", swapped), now: evening - 72h)
+    == rule
+}
+
+test "a route is climbed once, and stays climbed" {
+  rule = "a route is climbed once, and stays climbed"
+  sent_out = Entry { ..an_entry(), progress: :climbing }
+  expect refusal("ann", state => save(edit state, "ann", "1", sent_out), now: midnight) is none
+  expect refusal("ann", state => save(edit state, "ann", "out", entry_out(:waiting))) == rule
+
+  progress = each(Progress.waiting, Progress.climbing, Progress.climbed(6), Progress.climbed(none))
+  expect refusal("ann", state => save(edit state, "ann", "done", entry_done(progress))) == rule
 }
 
 test "a route keeps to its week's rules of setting" {
+  rule = "a route keeps to its week's rules of setting"
   patch = cliff.invent_brief(week).face.weak_patches[0]
   var entry = an_entry()
-  expect is_allowed("bo", state => save(edit state, "bo", "1", entry))
+  expect refusal("bo", state => save(edit state, "bo", "1", entry)) is none
   entry.route.holds[0] = Hold { x: patch.x, y: patch.y, kind: :jug }
-  expect not is_allowed("bo", state => save(edit state, "bo", "1", entry))
-  expect not is_allowed("ann", state => save(edit state, "ann", "1", entry))
-}
-
-fn save_report(edit state: State, setter: Str, id: Str, grade: Grade) {
-  state.reports.put((setter, id), Private(setter, Report { grade, climbs: [] }))
+  expect refusal("bo", state => save(edit state, "bo", "1", entry)) == rule
+  expect refusal("ann", state => save(edit state, "ann", "1", entry)) == rule
 }
 
 test "a report is its setter's, and never changes" {
-  expect is_allowed("ann", state => {
-    save(edit state, "ann", "2", Entry { ..an_entry(), nightfall: midnight + 24h })
-    save_report(edit state, "ann", "2", 5)
-  })
-
-  expect not is_allowed("ann", state => save_report(edit state, "ann", "2", 5))
-  expect not is_allowed("ann", state => save_report(edit state, "ann", "1", 6))
-  expect not is_allowed("ann", state => state.reports.remove(("ann", "1")))
+  rule = "a report is its setter's, and never changes"
+  expect refusal("ann", state => finish_outing(edit state)) is none
+  expect refusal("ann", state => save_report(edit state, "ann", "2", 5)) == rule
+  expect refusal("bo", state => save_report(edit state, "ann", "out", 5)) == rule
+  expect refusal("ann", state => save_report(edit state, "ann", "done", 6)) == rule
+  expect refusal("ann", state => save_report(edit state, "ann", "done", 5, points: 99)) == rule
+  expect refusal("ann", state => state.reports.remove(("ann", "done"))) == rule
 }
 
-fn save_standing(edit state: State, setter: Str, points: Size) {
-  standing = Standing {
-    setter_name: setter,
-    route_name: "Arete",
-    nightfall: midnight,
-    grade: 5,
-    points,
-  }
-
-  state.standings.put((setter, week), standing)
+test "a climbed route has its report's grade" {
+  rule = "a climbed route has its report's grade"
+  expect refusal("ann", state => save(edit state, "ann", "out", entry_out(:climbed(5)))) == rule
+  expect refusal("ann", state => save_report(edit state, "ann", each("1", "out"), 5)) == rule
+  expect rule == refusal("ann", state => {
+    finish_outing(edit state)
+    save(edit state, "ann", "out", entry_out(:climbed(each(none, 6))))
+  })
 }
 
 test "a standing is its setter's, and never gets worse" {
-  expect is_allowed("ann", state => save_standing(edit state, "ann", 101))
-  expect not is_allowed("bo", state => save_standing(edit state, "ann", 101))
-  expect not is_allowed("ann", state => save_standing(edit state, "ann", 99))
-  expect not is_allowed("ann", state => state.standings.remove(("ann", week)))
+  rule = "a standing is its setter's, and never gets worse"
+  expect refusal("ann", state => {
+    finish_outing(edit state, points: 101)
+    save_standing(edit state, "ann", 101)
+  }) is none
+
+  expect refusal("bo", state => save_standing(edit state, "ann", 101)) == rule
+  expect refusal("ann", state => save_standing(edit state, "ann", 99)) == rule
+  expect refusal("ann", state => state.standings.remove(("ann", week))) == rule
 }
 
 test "a removed member's routes are deleted, and nobody else's are" {
