@@ -75,19 +75,20 @@ fn climb(operator: Operator, outing: Outing) -> Report? {
 }
 
 fn save_report(edit state: State, tx: Tx, id: Str, report: Report) {
+  // A setter who has left has no rows, or soon won't have.
   viewer = access.writer_for(tx)
-  var entry = access.entry(state, viewer, id) else return  // The setter has left.
+  setter = tx.members.get(tx.user_id) else return
+  var entry = access.entry(state, viewer, id) else return
   if entry.progress is not :climbing { panic("an outing's report is saved once") }
   entry.progress = :climbed(report.grade)
   state.entries.put(viewer.key(id), Private(tx.user_id, entry))
   state.reports.insert(viewer.key(id), Private(tx.user_id, report))
-  update_standing(edit state, tx, entry, report)
+  update_standing(edit state, tx, setter.name, entry, report)
 }
 
-fn update_standing(edit state: State, tx: Tx, entry: Entry, report: Report) {
-  setter = tx.members.get(tx.user_id) else return  // They've left, and their rows are about to go.
+fn update_standing(edit state: State, tx: Tx, setter_name: Str, entry: Entry, report: Report) {
   standing = Standing {
-    setter_name: setter.name,
+    setter_name,
     route_name: entry.route.name,
     nightfall: entry.nightfall,
     grade: report.grade,

@@ -163,7 +163,7 @@ pub State is saved_state.Stored {
 
     improved = standings.all_changes(before.standings, ((setter, _), old_row, new_row) => {
       setter == tx.user_id and match (old_row, new_row) {
-        (some(was), some(now)) => now.points >= was.points
+        (some(was), some(now)) => is_as_good(now, was.points, was.nightfall)
         (some(_), none) => entries.count_under(setter) == 0
         (none, _) => true
       }
@@ -171,6 +171,21 @@ pub State is saved_state.Stored {
 
     kept_improved = tx.keeps_rule("a standing is its setter's, and never gets worse", improved)
     proved require kept_improved
+
+    // A standing is that of a climbed route, and no new report is better than its setter's.
+    earned = standings.all_changes(before.standings, (key, _, new_row) => {
+      after.has_earned(key, new_row else return true)
+    })
+
+    counted = reports.all_changes(before.reports, (key, _, _) => {
+      (entry, report) = after.reported(key) else return true
+      standings.get((key.0, entry.week)) is some(best)
+        and report.points is some(points)
+        and is_as_good(best, points, entry.nightfall)
+    })
+
+    kept_best = tx.keeps_rule("a standing is its setter's best report", earned and counted)
+    proved require kept_best
   }
 }
 
@@ -182,6 +197,21 @@ fn State.reported(self, key: EntryKey) -> (Entry, Report)? {
 
 fn State.has_reported_grade(self, key: EntryKey) -> Bool {
   @reported(key) is some((entry, report)) and entry.progress == :climbed(report.grade)
+}
+
+fn State.has_earned(self, key: StandingKey, standing: Standing) -> Bool {
+  (setter, week) = key
+  (entry_key, _) = @entries.find(it => it.by_night, (setter, standing.nightfall)) else return false
+  (entry, report) = @reported(entry_key) else return false
+  entry.week == week
+    and entry.route.name == standing.route_name
+    and report.grade == standing.grade
+    and report.points == standing.points
+}
+
+// This doesn't call `Standing.beats`, or a slip there would change the rules too.
+fn is_as_good(standing: Standing, points: Size, nightfall: Moment) -> Bool {
+  if standing.points == points { standing.nightfall <= nightfall } else { standing.points > points }
 }
 
 fn goes_forward(before: Progress?, after: Progress?) -> Bool {

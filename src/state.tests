@@ -158,6 +158,38 @@ test "a standing is its setter's, and never gets worse" {
   expect refusal("bo", state => save_standing(edit state, "ann", 101)) == rule
   expect refusal("ann", state => save_standing(edit state, "ann", 99)) == rule
   expect refusal("ann", state => state.standings.remove(("ann", week))) == rule
+
+  // A later route only ties with it.
+  expect rule == refusal("ann", state => {
+    finish_outing(edit state)
+    save_standing(edit state, "ann", 100)
+  })
+}
+
+type Slip = points | grade | name | night | other_week
+
+test "a standing is its setter's best report" {
+  rule = "a standing is its setter's best report"
+  expect refusal("ann", state => finish_outing(edit state, points: 99)) is none
+  expect refusal("ann", state => finish_outing(edit state, points: 101)) == rule
+  expect refusal("ann", state => save_standing(edit state, "ann", 101)) == rule
+  expect refusal("bo", state => save_standing(edit state, "bo", 0)) == rule
+
+  slip = each(Slip.all)
+  expect rule == refusal("ann", state => {
+    finish_outing(edit state, points: 101)
+    save_standing(edit state, "ann", 101)
+    var key = ("ann", week), standing = state.standings.get(key) else panic("it was just saved")
+    match slip {
+      :points => standing.points = 102
+      :grade => standing.grade = 6
+      :name => standing.route_name = "Arete"
+      :night => standing.nightfall = midnight - 48h
+      :other_week => key.1 = cliff.week_at(evening + 168h)
+    }
+
+    state.standings.put(key, standing)
+  })
 }
 
 test "a removed member's routes are deleted, and nobody else's are" {
