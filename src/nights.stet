@@ -10,7 +10,7 @@ import server/jobs
 import server/private_rows { Private }
 import server/saved_state { Operator, Tx }
 import ./access
-import ./report { Report }
+import ./report { Outcome, Report }
 import ./state { database, Entry, Standing, State }
 
 pub fn add_work(edit router: http.Router<Text>) {
@@ -30,9 +30,9 @@ pub fn add_work(edit router: http.Router<Text>) {
       database,
       :exact,
       job => climb(operator, job.value),
-      (state, tx, outing, report) => {
+      (state, tx, outing, outcome) => {
         tx.act_for(operator, outing.setter)
-        if report is some(made) { save_report(edit state, tx, outing.id, made) }
+        if outcome is some(made) { save_report(edit state, tx, outing.id, made) }
       },
       options,
     )
@@ -67,19 +67,24 @@ fn send_out(edit state: State, edit tx: Tx, id: Str) {
 }
 
 // Returns none if the setter has left since nightfall.
-fn climb(operator: Operator, outing: Outing) -> Report? {
+fn climb(operator: Operator, outing: Outing) -> Outcome? {
   entry = try access.entry_to_climb(database.state(), operator, (outing.setter, outing.id))
   brief = database.state().brief(entry.week)
-  cores.compute(() => report.report_on(brief, entry.route))
+  cores.compute(() => Outcome.of(brief, entry.route))
     else fail error.unavailable("the climbers were called back")
 }
 
-fn save_report(edit state: State, tx: Tx, id: Str, report: Report) {
+fn save_report(edit state: State, tx: Tx, id: Str, outcome: Outcome) {
   // A setter who has left has no rows, or soon won't have.
   viewer = access.writer_for(tx)
   setter = tx.members.get(tx.user_id) else return
   var entry = access.entry(state, viewer, id) else return
   if entry.progress is not :climbing { panic("an outing's report is saved once") }
+  if outcome.route != entry.route or state.saved_brief(entry.week) != outcome.brief {
+    panic("neither a route nor its brief changes after nightfall")
+  }
+
+  report = outcome.report
   entry.progress = :climbed(report.grade)
   state.entries.put(viewer.key(id), Private(tx.user_id, entry))
   state.reports.insert(viewer.key(id), Private(tx.user_id, report))

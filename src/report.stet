@@ -43,6 +43,25 @@ pub fn report_on(brief: Brief, route: Route) -> Report {
   Report { ..unscored, points: score.points_for(brief.requested_grade, route.line, unscored) }
 }
 
+// A report, with the route and the brief that it's about. The climbers work outside the store, and
+// this is how the change that saves their report knows what they climbed.
+pub type Outcome {
+  pub readonly brief: Brief,
+  pub readonly route: Route,
+  pub readonly report: Report,
+}
+  claim is_report_on(@brief, @route, @report)
+
+// It's opaque so that the proofs about the store don't look inside the search.
+pub spec fn is_report_on(brief: Brief, route: Route, report: Report) -> Bool {
+  opaque
+  if report_on(brief, route) returns made { made == report }
+}
+
+pub fn Outcome.of(brief: Brief, route: Route) -> Outcome {
+  Outcome { brief, route, report: report_on(brief, route) }
+}
+
 // Two routes with the same holds are climbed and graded alike, whatever lines were intended.
 pub proof fn the_line_is_ignored(brief: Brief, a: Route, b: Route) {
   require a.holds == b.holds

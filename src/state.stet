@@ -65,7 +65,9 @@ pub State is store.Tables
 
 pub const database = saved_state.Database<State>.new()
 
-pub fn State.brief(self, week: Date) -> Brief { @briefs.get(week) else cliff.invent_brief(week) }
+pub fn State.saved_brief(self, week: Date) -> Brief? { @briefs.get(week) }
+
+pub fn State.brief(self, week: Date) -> Brief { @saved_brief(week) else cliff.invent_brief(week) }
 
 // A brief is saved with its week's first route, so that a release which invents other faces can't
 // move the rock under anyone's holds.
@@ -186,6 +188,11 @@ pub State is saved_state.Stored {
 
     kept_best = tx.keeps_rule("a standing is its setter's best report", earned and counted)
     proved require kept_best
+
+    // This would take seconds to check at a change, so it's only proved.
+    if not tx.skips_proof {
+      proved require reports_are_true(before, after)
+    }
   }
 }
 
@@ -197,6 +204,19 @@ fn State.reported(self, key: EntryKey) -> (Entry, Report)? {
 
 fn State.has_reported_grade(self, key: EntryKey) -> Bool {
   @reported(key) is some((entry, report)) and entry.progress == :climbed(report.grade)
+}
+
+// Each new report is what the climbers make of that very route, on its week's face.
+spec fn reports_are_true(before: State, after: State) -> Bool {
+  every key: EntryKey {
+    if before.reports.row(key) is none and after.reports.row(key) is some(saved) {
+      reader = private_rows.read_as(key.0)
+      after.entries.row(key)?.read(reader) is some(entry)
+        and saved.read(reader) is some(made)
+        and after.briefs.row(entry.week) is some(brief)
+        and report.is_report_on(brief, entry.route, made)
+    }
+  }
 }
 
 fn State.has_earned(self, key: StandingKey, standing: Standing) -> Bool {
