@@ -38,6 +38,11 @@ data EntryView {
 EntryView is Json { writes_null = true }
 
 fn view_of(id: Str, entry: Entry) -> EntryView {
+  claim result.id == id and result.week == entry.week and result.nightfall == entry.nightfall
+  claim result.name == entry.route.name
+  claim result.holds == entry.route.holds and result.line == entry.route.line
+  claim result.grade == if entry.progress is :climbed(saved) { saved } else { none }
+
   Route { name, holds, line } = entry.route
   (status, grade) = match entry.progress {
     :waiting => ("waiting", none)

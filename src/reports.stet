@@ -1,9 +1,11 @@
-// The handlers that give a setter the climbers' report on a route.
+// The handlers that give a setter the climbers' report on a route. Each only passes its inputs to
+// functions that have claims, so put any new logic in those.
 import error
 import json { Json }
 import server/http { Request, Response, SignedIn }
+import server/private_rows
 import server/verbs { Verbs }
-import ./access
+import ./access { Viewer }
 import ./cliff { Brief, Grade }
 import ./moves { Climber, Limb, Step }
 import ./picture
@@ -12,7 +14,7 @@ import ./rock { Hold, Stance }
 import ./route { Route, Spot }
 import ./score
 import ./shortcuts { Shortcut }
-import ./state { database }
+import ./state { database, State }
 
 pub fn add_routes(edit router: http.Router<Text>) {
   router.read("GET /routes/:id/report", show)
@@ -20,21 +22,39 @@ pub fn add_routes(edit router: http.Router<Text>) {
   router.read("GET /routes/:id/picture", draw)
 }
 
-// A route with its report, and the brief that it was set for.
-data Climbed { brief: Brief, route: Route, report: Report }
-
-fn find_climbed(caller: SignedIn<Text>, request: Request, id: Str) -> Climbed {
-  database.read(request, state => {
-    viewer = access.viewer_for(caller)
-    entry = error.found(access.entry(state, viewer, id))
-    report = access.report(state, viewer, id)
-      else fail error.conflict("the climbers go up at {entry.nightfall}", code: "not_climbed_yet")
-    Climbed { brief: state.brief(entry.week), route: entry.route, report }
-  })
+fn show(caller: SignedIn<Text>, request: Request, id: Str) -> ReportView {
+  read_climbed(caller, request, id).report_view()
 }
 
-fn Climbed.climb_by(self, climber: Str) -> Climb {
-  error.found(@report.climbs.first_where(climb => climb.climber.name == climber))
+fn show_replay(caller: SignedIn<Text>, request: Request, id: Str, climber: Str) -> ReplayView {
+  error.found(read_climbed(caller, request, id).replay_view(climber))
+}
+
+fn draw(caller: SignedIn<Text>, request: Request, id: Str) -> Response {
+  Climbed { brief, route, report } = read_climbed(caller, request, id)
+  picture.respond(picture.of_report(brief, route, report))
+}
+
+// A route with its report, and the brief that it was set for.
+pub data Climbed { brief: Brief, route: Route, report: Report }
+
+fn read_climbed(caller: SignedIn<Text>, request: Request, id: Str) -> Climbed {
+  database.read(request, state => find_climbed(state, access.viewer_for(caller), id))
+}
+
+pub fn find_climbed(state: State, viewer: Viewer, id: Str) -> Climbed {
+  claim if succeeds {
+    reader = private_rows.read_as(viewer.setter())
+    state.entries.row((viewer.setter(), id))?.read(reader) is some(entry)
+      and result.route == entry.route
+      and state.reports.row((viewer.setter(), id))?.read(reader) == result.report
+      and if state.saved_brief(entry.week) is some(brief) { result.brief == brief }
+  }
+
+  entry = error.found(access.entry(state, viewer, id))
+  report = access.report(state, viewer, id)
+    else fail error.conflict("the climbers go up at {entry.nightfall}", code: "not_climbed_yet")
+  Climbed { brief: state.brief(entry.week), route: entry.route, report }
 }
 
 data ReportView {
@@ -71,45 +91,6 @@ data MoveView {
   stance: Stance,
 }
 
-fn move_view(climb: Climb, start: Stance, at: Size) -> MoveView {
-  Step { move, stance, strain, rests, fatigue } = climb.steps[at]
-  from = moves.hold_of(climb.stance_after(at, start), move.limb)
-  MoveView { number: at + 1, limb: move.limb, from, to: move.to, strain, rests, fatigue, stance }
-}
-
-fn show(caller: SignedIn<Text>, request: Request, id: Str) -> ReportView {
-  Climbed { brief, route, report } = find_climbed(caller, request, id)
-  var view = ReportView {
-    route: route.name,
-    requested_grade: brief.requested_grade,
-    grade: report.grade,
-    points: score.points_awarded(brief.requested_grade, route.line, report),
-    ascents: [],
-    retreats: [],
-  }
-
-  for climb in report.climbs {
-    (climber, count) = (climb.climber.name, climb.steps.size)
-    match climb.ascent {
-      some(ascent) => view.ascents.push(AscentView {
-        climber,
-        grade: ascent.grade,
-        moves: count,
-        hardest_move: move_view(climb, brief.face.start, ascent.hardest),
-        line_taken: ascent.line_taken,
-        shortcuts: ascent.shortcuts,
-      })
-      none => view.retreats.push(RetreatView {
-        climber,
-        moves: count,
-        high_point: climb.stance_after(count, brief.face.start),
-      })
-    }
-  }
-
-  view
-}
-
 data ReplayView is Json {
   route: Text,
   climber: Climber,
@@ -118,11 +99,60 @@ data ReplayView is Json {
   moves: List<MoveView>,
 }
 
-fn show_replay(caller: SignedIn<Text>, request: Request, id: Str, climber: Str) -> ReplayView {
-  climbed = find_climbed(caller, request, id)
-  (climb, start) = (climbed.climb_by(climber), climbed.brief.face.start)
+fn Climbed.report_view(self) -> ReportView {
+  claim result.route == @route.name and result.grade == @report.grade
+  claim result.requested_grade == @brief.requested_grade
+  claim result.points == score.points_awarded(@brief.requested_grade, @route.line, @report)
+
+  // Each climb is listed once, as an ascent or as a retreat.
+  claim shows_ascents(result.ascents, @report.climbs, @brief.face.start)
+  claim shows_retreats(result.retreats, @report.climbs, @brief.face.start)
+
+  start = @brief.face.start
+  ReportView {
+    route: @route.name,
+    requested_grade: @brief.requested_grade,
+    grade: @report.grade,
+    points: score.points_awarded(@brief.requested_grade, @route.line, @report),
+    ascents: @report.climbs.filter(it => it.ascent is not none).map(it => ascent_view(it, start)),
+    retreats: @report.climbs.filter(it => it.ascent is none).map(it => retreat_view(it, start)),
+  }
+}
+
+fn ascent_view(climb: Climb, start: Stance) -> AscentView {
+  ascent = climb.ascent else panic("she got up")
+  AscentView {
+    climber: climb.climber.name,
+    grade: ascent.grade,
+    moves: climb.steps.size,
+    hardest_move: move_view(climb, start, ascent.hardest),
+    line_taken: ascent.line_taken,
+    shortcuts: ascent.shortcuts,
+  }
+}
+
+fn retreat_view(climb: Climb, start: Stance) -> RetreatView {
+  count = climb.steps.size
+  RetreatView {
+    climber: climb.climber.name,
+    moves: count,
+    high_point: climb.stance_after(count, start),
+  }
+}
+
+// Returns none if no climber of that name went up.
+fn Climbed.replay_view(self, name: Str) -> ReplayView? {
+  claim (result is not none) == @report.climbs.any(climb => climb.climber.name == name)
+  claim if result is some(view) {
+    view.route == @route.name
+      and view.climber.name == name
+      and any climb in @report.climbs { shows_climb(view, climb, @brief.face.start) }
+  }
+
+  climb = try @report.climbs.first_where(it => it.climber.name == name)
+  start = @brief.face.start
   ReplayView {
-    route: climbed.route.name,
+    route: @route.name,
     climber: climb.climber,
     is_ascent: climb.ascent is not none,
     start,
@@ -130,7 +160,63 @@ fn show_replay(caller: SignedIn<Text>, request: Request, id: Str, climber: Str) 
   }
 }
 
-fn draw(caller: SignedIn<Text>, request: Request, id: Str) -> Response {
-  Climbed { brief, route, report } = find_climbed(caller, request, id)
-  picture.respond(picture.of_report(brief, route, report))
+fn move_view(climb: Climb, start: Stance, at: Size) -> MoveView {
+  Step { move, stance, strain, rests, fatigue } = climb.steps[at]
+  from = moves.hold_of(climb.stance_after(at, start), move.limb)
+  MoveView { number: at + 1, limb: move.limb, from, to: move.to, strain, rests, fatigue, stance }
+}
+
+// The rest says what each view has to show of a saved climb, for the claims. Each takes its view
+// apart, so a new field won't compile until it's listed here.
+
+spec fn shows_ascents(views: [AscentView], climbs: [Climb], start: Stance) -> Bool {
+  ups = climbs.filter(it => it.ascent is not none)
+  views.size == ups.size and every i, view in views { shows_ascent(view, ups[i], start) }
+}
+
+spec fn shows_ascent(view: AscentView, climb: Climb, start: Stance) -> Bool {
+  AscentView { climber, grade, moves: count, hardest_move, line_taken, shortcuts } = view
+  climb.ascent is some(ascent)
+    and climber == climb.climber.name
+    and grade == ascent.grade
+    and count == climb.steps.size
+    and shows_move(hardest_move, climb.steps, start, ascent.hardest)
+    and line_taken == ascent.line_taken
+    and shortcuts == ascent.shortcuts
+}
+
+spec fn shows_retreats(views: [RetreatView], climbs: [Climb], start: Stance) -> Bool {
+  downs = climbs.filter(it => it.ascent is none)
+  views.size == downs.size and every i, view in views {
+    RetreatView { climber, moves: count, high_point } = view
+    climber == downs[i].climber.name
+      and count == downs[i].steps.size
+      and high_point == (downs[i].steps.last()?.stance else start)
+  }
+}
+
+spec fn shows_climb(view: ReplayView, climb: Climb, start: Stance) -> Bool {
+  ReplayView { route: _, climber, is_ascent, start: shown_start, moves: shown } = view
+  climber == climb.climber
+    and is_ascent == (climb.ascent is not none)
+    and shown_start == start
+    and shown.size == climb.steps.size
+    and every at, move in shown { shows_move(move, climb.steps, start, at) }
+}
+
+spec fn shows_move(view: MoveView, steps: [Step], start: Stance, at: Int) -> Bool {
+  MoveView { number, limb, from, to, strain, rests, fatigue, stance } = view
+  step = steps.get(at) else return false
+  before = steps.get(at - 1)?.stance else start
+  number == at + 1
+    and (limb, to, stance) == (step.move.limb, step.move.to, step.stance)
+    and strain == step.strain
+    and rests == step.rests
+    and fatigue == step.fatigue
+    and from == match limb {
+      :left_hand => before.left_hand
+      :right_hand => before.right_hand
+      :left_foot => before.left_foot
+      :right_foot => before.right_foot
+    }
 }
