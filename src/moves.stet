@@ -87,7 +87,7 @@ pub fn Climber.fits(self, stance: Stance) -> Bool {
 }
 
 // Returns how hard a move is for someone of her size, whether or not she's strong enough for it.
-fn Climber.strain(self, face: Face, before: Stance, move: Move) -> Size {
+pub fn Climber.strain(self, face: Face, before: Stance, move: Move) -> Size {
   after = move.applied_to(before)
   slope = face.slope_at(min(after.left_hand.y, after.right_hand.y))
   support_strain(before, move) + @posture_strain(after) + slope.strain

@@ -38,6 +38,25 @@ pub fn replay(wall: Wall, climber: Climber, moves: [Move]) -> List<Step>? {
   steps
 }
 
+// The search and the plain one that it's tested against share `try_move`. If that refused a fair
+// move, both would miss the same easier way.
+pub proof fn no_fair_move_is_refused(
+  face: Face,
+  climber: Climber,
+  before: Stance,
+  fatigue: Size,
+  move: Move,
+  after: Stance,
+) {
+  require moves_one_limb(before, move, after)
+  require is_within_reach(climber, after) and is_a_posture(after)
+
+  spec strain = climber.strain(face, before, move)
+  claim if strain <= climber.strength and fatigue + strain / 5 <= climber.stamina {
+    if climber.try_move(face, before, fatigue, move) returns step { step is not none }
+  }
+}
+
 // The rest restates the spec's rules for the claims, without using the code that enforces them.
 
 // The setter placed this hold, or the week's face came with it.

@@ -1,5 +1,6 @@
 import random
-import ./fixtures { bare_face, jug }
+import ./cliff
+import ./fixtures { bare_face, jug, whole_kit_route }
 import ./moves { Step, climbers }
 import ./rock { Band, Face, Hold, Kind, Slope }
 
@@ -84,11 +85,7 @@ fn scattered_wall(edit rng: random.Rng) -> Wall {
   Wall { face, holds }
 }
 
-test "no way is higher, easier or less work than the one she finds" (seed: u32) {
-  set_time_limit(120s)
-  var rng = random.new(seed)
-  wall = scattered_wall(edit rng)
-  climber = Climber { ..climbers[rng.below(climbers.size)], stamina: rng.between(6, 30) }
+fn expect_no_better_way(wall: Wall, climber: Climber) {
   steps = steps_up(wall, climber)
   end = steps.last()?.stance else wall.face.start
   height = end.left_hand.y + end.right_hand.y
@@ -97,4 +94,43 @@ test "no way is higher, easier or less work than the one she finds" (seed: u32) 
   expect plain_search(wall, climber, climber.strength).0 == height
   expect plain_search(wall, climber, hardest) == (height, steps.sum(step => step.strain))
   if not steps.is_empty() { expect plain_search(wall, climber, hardest - 1).0 < height }
+}
+
+test "no way is higher, easier or less work than the one she finds" (seed: u32) {
+  set_time_limit(120s)
+  var rng = random.new(seed)
+  wall = scattered_wall(edit rng)
+  climber = Climber { ..climbers[rng.below(climbers.size)], stamina: rng.between(6, 30) }
+  expect_no_better_way(wall, climber)
+}
+
+fn real_wall(edit rng: random.Rng) -> Wall {
+  brief = cliff.invent_brief(cliff.week_at(Moment.epoch() + 168h * rng.below(5000)))
+  route = whole_kit_route(brief, edit rng)
+  expect route.flaw(brief) is none
+  Wall(brief.face, route.holds)
+}
+
+// Each seed takes about 3 s. Try some hundreds after a change to the search.
+test "she finds the best way on a week's real face, with its whole kit" {
+  set_time_limit(5m)
+  seed = each(0..10)
+  var rng = random.new(seed)
+  (wall, climber) = (real_wall(edit rng), climbers[seed % climbers.size])
+  expect_no_better_way(wall, climber)
+
+  // Her stamina seldom decides her way, so she tries again with too little for that one.
+  most_tired = steps_up(wall, climber).map(step => step.fatigue).max() else 0
+  expect_no_better_way(wall, Climber { ..climber, stamina: most_tired - 1 })
+}
+
+test "every climber finds the best way up a real face that tires the tallest" {
+  set_time_limit(5m)
+  var rng = random.new(15)
+  (wall, climber) = (real_wall(edit rng), climbers[each(0..climbers.size)])
+  expect tops_out(wall, climber)
+  expect_no_better_way(wall, climber)
+  if climber.name == "solveig" {
+    expect steps_up(wall, climber) != steps_up(wall, Climber { ..climber, stamina: 999 })
+  }
 }
