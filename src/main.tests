@@ -1,5 +1,6 @@
 // These tests run the real server on a simulated network, disk and clock.
 import json
+import random
 import tasks
 import time
 import server/access_test { Customer }
@@ -7,6 +8,8 @@ import server/request_search
 import server/scenarios {
   Reply, TestClient, anonymous, as_user, becomes_true, day, hour, kill, move_clock, start, wait,
 }
+import ./client { Audit }
+import ./fixtures
 
 fn with_server(scenario: fn()) { scenarios.run(main, scenario) }
 
@@ -34,6 +37,16 @@ fn one_hold_at(x: Int, y: Int) -> Text {
   """
     \{"week": "2027-03-01", "name": "Arete", "holds": [{hold}], "line": [{line}]}
     """
+}
+
+// That route with a chip, and one of each other kind, in a row that's too high to reach.
+fn one_of_each_kind() -> Text {
+  kinds = ["chip", "rung", "edge", "pocket", "sloper", "crimp"]
+  row = List.filled_by(kinds.size, i => {
+    json.object().put("x", 200 + 30 * i).put("y", 740).put("kind", kinds[i]).finish()
+  })
+
+  one_hold_at(80, 170).replace(`"holds": [`, "\"holds\": [{row.join(", ")}, ")
 }
 
 test "a setter has one route for each night, which they can change until nightfall" with scenarios {
@@ -219,6 +232,71 @@ test "each ascent that's sent can be replayed hold by hold" with scenarios {
   })
 }
 
+// The body of a request that enters a route with this week's whole kit.
+fn whole_kit(seed: Int) -> Text {
+  var rng = random.new(seed)
+  week = cliff.week_at(Clock.now())
+  route = fixtures.whole_kit_route(cliff.invent_brief(week), edit rng)
+  json.encode(entries.NewRoute { week, name: "Route {seed}", holds: route.holds, line: route.line })
+}
+
+// Enters a route, and checks all that's said about it once it has been climbed.
+fn enter_and_audit(setter: TestClient, route: Str) -> Audit {
+  path = "/routes/{setter.put("/routes/tonight", route).text_at("id")}"
+  _ = wait_for_report(setter, path)
+  client.audit(setter, path, route)
+}
+
+test "a report says just what its replays show" with scenarios {
+  set_time_limit(5m)
+  with_short_nights(() => {
+    ann = sign_up("ann")
+    audits = [whole_kit(1), whole_kit(2), whole_kit(3), one_hold_at(80, 170)].map(
+      route => enter_and_audit(ann, route)
+    )
+
+    // Between them, these routes have one of everything that a report can tell.
+    ascents = audits.flat_map(it => it.report.ascents)
+    shortcuts = ascents.flat_map(it => it.shortcuts)
+    expect shortcuts.any(it => it.skipped.size == 1) and shortcuts.any(it => it.skipped.size > 2)
+    expect audits.any(
+      it => it.report.ascents.any(up => up.line_taken.any(spot => not it.route.line.has(spot)))
+    )
+    expect audits.any(it => it.report.grade is none)
+    expect audits.any(it => it.report.grade is not none and not it.report.retreats.is_empty())
+    expect audits.any(it => it.report.retreats.any(down => down.moves > 10))
+
+    moves = audits.flat_map(it => it.replays).flat_map(it => it.moves)
+    expect moves.any(it => it.rests) and moves.any(it => it.fatigue > 20)
+    expect audits.any(audit => audit.replays
+      .flat_map(it => it.moves)
+      .any(move => { move.to.kind == "chip" and audit.route.holds.has(move.to) }))
+  })
+}
+
+test "so does the report on any other route, in any other week" with scenarios {
+  set_time_limit(5m)
+  seed = each(10..22)
+  with_short_nights(() => {
+    move_clock(168h * seed)
+    _ = enter_and_audit(sign_up("ann"), whole_kit(seed))
+  })
+}
+
+test "a chip can be placed, but it can't be in the line, and nobody can place ground"
+    with scenarios {
+  with_server(() => {
+    ann = sign_up("ann")
+    expect ann.put("/routes/tonight", one_of_each_kind()).text_at("holds.0.kind") == "chip"
+    for (kind, code) in [("chip", "bad_line"), ("ground", "not_in_kit")] {
+      refusal = ann.put("/routes/tonight", one_hold_at(80, 170).replace("jug", kind))
+      expect refusal.status() == 422 and refusal.text_at("error") == code
+    }
+
+    expect ann.get("/routes").text_at("routes.0.holds.0.kind") == "chip"
+  })
+}
+
 fn rows_of(standings: Reply) -> List<Text> {
   List.filled_by(standings.int_at("standings.size"), i => {
     ["rank", "setter", "route"].map(field => standings.text_at("standings.{i}.{field}")).join(" ")
@@ -283,7 +361,7 @@ test "a face and a climbed route can be drawn, and a route's name can't add mark
 // The next tests find each handler by themselves, starting from this setter.
 fn set_up_setter(name: Str) -> Customer {
   (owner, spare) = (sign_up(name), log_in(name))
-  entered = owner.put("/routes/tonight", one_hold_at(80, 170).replace("Arete", name))
+  entered = owner.put("/routes/tonight", one_of_each_kind().replace("Arete", name))
   wait(60s)
   path = "/routes/{entered.text_at("id")}"
   _ = wait_for_report(owner, path)

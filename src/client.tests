@@ -1,0 +1,196 @@
+// A setter's own client, which checks what the server sends against the rules in README.md. It has
+// its own types and imports none of the server's code, so that no slip can be in both.
+import json { Json }
+import server/scenarios { TestClient }
+
+pub data Spot is Json { x: Int, y: Int }
+pub data Hold is Json { x: Int, y: Int, kind: Text }
+pub data Stance is Json { left_hand: Hold, right_hand: Hold, left_foot: Hold, right_foot: Hold }
+pub data Patch is Json { x: Int, y: Int, radius: Int }
+pub data Band is Json { from_y: Int, slope: Text }
+
+pub data Face is Json {
+  start: Stance,
+  finish: Hold,
+  natural_holds: List<Hold>,
+  weak_patches: List<Patch>,
+  bands: List<Band>,
+}
+
+pub data Week is Json { requested_grade: Int, face: Face }
+pub data Route is Json { week: Text, name: Text, holds: List<Hold>, line: List<Spot> }
+
+pub data Climber is Json {
+  name: Text,
+  reach: Int,
+  span: Int,
+  stride: Int,
+  strength: Int,
+  stamina: Int,
+}
+
+pub data Move is Json {
+  number: Int,
+  limb: Text,
+  from: Hold,
+  to: Hold,
+  strain: Int,
+  rests: Bool,
+  fatigue: Int,
+  stance: Stance,
+}
+
+pub data Replay is Json {
+  route: Text,
+  climber: Climber,
+  is_ascent: Bool,
+  start: Stance,
+  moves: List<Move>,
+}
+
+pub data Shortcut is Json { after: Spot, skipped: List<Spot>, before: Spot }
+
+pub data Ascent is Json {
+  climber: Text,
+  grade: Int,
+  moves: Int,
+  hardest_move: Move,
+  line_taken: List<Spot>,
+  shortcuts: List<Shortcut>,
+}
+
+pub data Retreat is Json { climber: Text, moves: Int, high_point: Stance }
+
+pub data Report is Json {
+  route: Text,
+  requested_grade: Int,
+  grade: Int?,
+  points: Int,
+  ascents: List<Ascent>,
+  retreats: List<Retreat>,
+}
+
+// All that a setter can find out about a route that has been climbed.
+pub data Audit { week: Week, route: Route, replays: List<Replay>, report: Report }
+
+// Replays each climb up the route that was `sent`, works out the report from those moves alone, and
+// expects the server's to be the same.
+pub fn audit(setter: TestClient, path: Str, sent: Str) -> Audit {
+  route = json.decode<Route>(sent)
+  expect json.decode<Route>(setter.get(path).body) == route
+  week = json.decode<Week>(setter.get("/weeks/{route.week}").body)
+  climbers = json.decode<List<Climber>>(setter.get("/climbers").json_at("climbers"))
+  replays =
+    climbers.map(it => json.decode_strict<Replay>(setter.get("{path}/climbs/{it.name}").body))
+  expect replays.map(it => it.climber) == climbers
+  for replay in replays { follow(week.face, route, replay) }
+
+  report = json.decode_strict<Report>(setter.get("{path}/report").body)
+  expect report == report_from(week, route, replays)
+  expect setter.get(path).json_at("grade") == json.encode(report.grade)
+  Audit { week, route, replays, report }
+}
+
+pub fn Hold.spot(self) -> Spot { Spot { x: @x, y: @y } }
+
+pub fn Stance.holds(self) -> List<Hold> { [@left_hand, @right_hand, @left_foot, @right_foot] }
+
+const limbs: List<Text> = ["left_hand", "right_hand", "left_foot", "right_foot"]
+
+fn follow(face: Face, route: Route, replay: Replay) {
+  expect replay.route == route.name and replay.start == face.start
+  on_the_rock = face.start.holds() + [face.finish] + face.natural_holds + route.holds
+  var held = face.start.holds(), fatigue = 0
+  for at, move in replay.moves {
+    limb = limbs.find(move.limb) else panic("that's a limb")
+    expect move.number == at + 1 and move.from == held[limb]
+    expect move.to != move.from and on_the_rock.has(move.to)
+    held[limb] = move.to
+    expect move.stance.holds() == held and can_hold(replay.climber, move.stance)
+
+    fatigue += move.strain / 5
+    expect move.strain <= replay.climber.strength and fatigue <= replay.climber.stamina
+    expect move.rests == can_rest(face, move.stance)
+    if move.rests { fatigue = 0 }
+    expect move.fatigue == fatigue
+  }
+
+  expect replay.is_ascent == (held[0] == face.finish and held[1] == face.finish)
+}
+
+fn is_within(length: Int, a: Hold, b: Hold) -> Bool {
+  (a.x - b.x).pow(2) + (a.y - b.y).pow(2) <= length.pow(2)
+}
+
+fn can_hold(climber: Climber, stance: Stance) -> Bool {
+  (hands, feet) = (stance.holds()[..2].map(it => it), stance.holds()[2..].map(it => it))
+  hands.all(hand => hand.kind != "chip" and hand.kind != "ground")
+    and hands.all(hand => feet.all(foot => is_within(climber.reach, hand, foot)))
+    and is_within(climber.span, hands[0], hands[1])
+    and is_within(climber.stride, feet[0], feet[1])
+}
+
+fn can_rest(face: Face, stance: Stance) -> Bool {
+  feet_are_good = [stance.left_foot, stance.right_foot].all(
+    foot => foot.kind is "ground" | "rung" | "jug" | "edge" | "sloper"
+  )
+  feet_are_good and [stance.left_hand, stance.right_hand].any(hand => {
+    band = face.bands.filter(it => it.from_y <= hand.y).max_by(it => it.from_y)
+    hand.kind == "rung" or (hand.kind == "jug" and band?.slope != "overhang")
+  })
+}
+
+fn report_from(week: Week, route: Route, replays: [Replay]) -> Report {
+  ascents = replays.filter(it => it.is_ascent).map(it => ascent_from(week.face, route.line, it))
+  retreats = replays.filter(it => not it.is_ascent).map(it => Retreat {
+    climber: it.climber.name,
+    moves: it.moves.size,
+    high_point: it.moves.last()?.stance else it.start,
+  })
+
+  grade = ascents.map(it => it.grade).min()
+  var points = 0
+  if grade is some(found) {
+    points += max(0, 300 - 100 * (found - week.requested_grade).abs())
+  }
+
+  for ascent in ascents {
+    (meant, taken) = (Set.of(route.line), Set.of(ascent.line_taken))
+    points += 10 + 10 * meant.intersection(taken).size / meant.union(taken).size
+  }
+
+  requested_grade = week.requested_grade
+  Report { route: route.name, requested_grade, grade, points, ascents, retreats }
+}
+
+fn ascent_from(face: Face, line: [Spot], replay: Replay) -> Ascent {
+  (start, finish) = (face.start.left_hand.spot(), face.finish.spot())
+  var hardest_move = replay.moves[0], line_taken = List<Spot>()
+  for move in replay.moves {
+    if move.strain > hardest_move.strain { hardest_move = move }
+    spot = move.to.spot()
+    if move.limb.ends_with("hand") and spot != start and spot != finish {
+      line_taken.push_unique(spot)
+    }
+  }
+
+  // There's a shortcut wherever two holds that she kept to aren't next to each other in the line.
+  whole = [start] + line + [finish]
+  kept = List
+    .filled_by(whole.size, i => i)
+    .filter(i => i == 0 or i == whole.size - 1 or line_taken.has(whole[i]))
+  gaps = List.filled_by(kept.size - 1, i => Shortcut {
+    after: whole[kept[i]],
+    skipped: whole[kept[i] + 1..kept[i + 1]],
+    before: whole[kept[i + 1]],
+  })
+
+  Ascent {
+    climber: replay.climber.name,
+    grade: 1 + hardest_move.strain / 5,
+    moves: replay.moves.size,
+    hardest_move,
+    line_taken,
+    shortcuts: gaps.filter(it => not it.skipped.is_empty()),
+  }
+}
