@@ -9,6 +9,7 @@ import server/scenarios {
   Reply, TestClient, anonymous, as_user, becomes_true, day, hour, kill, move_clock, start, wait,
 }
 import ./client { Audit }
+import ./client_svg
 import ./fixtures
 
 fn with_server(scenario: fn()) { scenarios.run(main, scenario) }
@@ -244,10 +245,13 @@ fn whole_kit(seed: Int) -> Text {
 fn enter_and_audit(setter: TestClient, route: Str) -> Audit {
   path = "/routes/{setter.put("/routes/tonight", route).text_at("id")}"
   _ = wait_for_report(setter, path)
-  client.audit(setter, path, route)
+  audit = client.audit(setter, path, route)
+  client_svg.expect_picture_of_report(setter.get("{path}/picture").body, audit)
+  client_svg.expect_picture_of_face(setter.get("/weeks/current/picture").body, audit.week.face)
+  audit
 }
 
-test "a report says just what its replays show" with scenarios {
+test "a report and its picture say just what its replays show" with scenarios {
   set_time_limit(5m)
   with_short_nights(() => {
     ann = sign_up("ann")
@@ -274,7 +278,7 @@ test "a report says just what its replays show" with scenarios {
   })
 }
 
-test "so does the report on any other route, in any other week" with scenarios {
+test "so do those of other routes, in other weeks" with scenarios {
   set_time_limit(5m)
   seed = each(10..22)
   with_short_nights(() => {
