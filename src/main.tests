@@ -6,7 +6,8 @@ import time
 import server/access_test { Customer }
 import server/request_search
 import server/scenarios {
-  Reply, TestClient, anonymous, as_user, becomes_true, day, hour, kill, move_clock, start, wait,
+  Reply, TestClient, anonymous, as_user, becomes_true, day, hour, kill, move_clock, power_loss,
+  start, wait,
 }
 import ./client { Audit }
 import ./client_svg
@@ -330,6 +331,89 @@ test "the standings rank each setter's best route of the week" with scenarios {
     expect rows_of(log_in("cy").get("/weeks/current/standings")).is_empty()
     expect log_in("cy").get("/weeks/2027-03-01/standings").body == standings.body
   })
+}
+
+// A route that has been climbed, with its report as it was first sent.
+data Result { setter: Text, week: Text, night: Int, path: Text, report: client.Report }
+
+data Row is json.Json { rank: Int, setter: Text, route: Text, grade: Int?, points: Int }
+
+// `results` are in the order of their nights.
+fn plain_standings(results: [Result], week: Str) -> List<Row> {
+  var best = List<Result>()
+  for result in results.filter(it => it.week == week).sorted_by(it => -it.report.points) {
+    if not best.any(it => it.setter == result.setter) { best.push(result) }
+  }
+
+  best.map(it => Row {
+    rank: 1 + best.count(other => other.report.points > it.report.points),
+    setter: it.setter,
+    route: it.report.route,
+    grade: it.report.grade,
+    points: it.report.points,
+  })
+}
+
+// Each setter enters up to two routes. Returns the path and the body of the last that each sent.
+fn enter_for_tonight(setters: [Text], night: Int, edit rng: random.Rng) -> Map<Text, (Text, Text)> {
+  var entered = Map<Text, (Text, Text)>()
+  for name in setters {
+    for try_number in 0..rng.below(3) {
+      seed = rng.below(3)  // With so few routes, setters often tie.
+      route = whole_kit(seed).replace("Route {seed}", "{name} {night}.{try_number}")
+      entered[name] = ("/routes/{log_in(name).put("/routes/tonight", route).text_at("id")}", route)
+    }
+  }
+
+  entered
+}
+
+test "from Friday to Tuesday, reports and standings agree with a plain list" with scenarios {
+  set_time_limit(5m)
+  var rng = random.new(each(0..6))
+  with_server(() => {
+    var setters: List<Text> = ["ann", "bo", "cy"], results = List<Result>()
+    for name in setters { _ = sign_up(name) }
+    wait(4 * day)
+    for night in 0..5 {
+      entered = enter_for_tonight(setters, night, edit rng)
+      wait(15 * hour - 1m)
+      if rng.below(2) == 0 { power_loss() } else { kill() }
+      wait(rng.below(2) * hour)  // It's back just before nightfall, or else well after.
+      start([])
+
+      week = if night < 3 { "2027-03-01" } else { "2027-03-08" }
+      for name, (path, route) in entered {
+        setter = log_in(name)
+        _ = wait_for_report(setter, path)
+        report = client.audit(setter, path, route).report
+        results.push(Result { setter: name, week, night, path, report })
+      }
+
+      if night == 3 {
+        leaver = setters.remove(rng.below(3))
+        expect log_in(leaver).delete("/me").status() == 204
+        results.retain(it => it.setter != leaver)
+      }
+
+      wait(cliff.next_nightfall(Clock.now() - 2h, 86_400) + 9h - Clock.now())
+      expect_standings(log_in(setters[0]), results, week)
+    }
+
+    expect_standings(log_in(setters[0]), results, "2027-03-01")
+    for it in results {
+      expect json.decode<client.Report>(log_in(it.setter).get("{it.path}/report").body) == it.report
+    }
+  })
+}
+
+// The spec doesn't order those who tie on the same night, so that's left open.
+fn expect_standings(reader: TestClient, results: [Result], week: Str) {
+  rows = json.decode<List<Row>>(reader.get("/weeks/{week}/standings").json_at("standings"))
+  expect rows.sorted_by(it => it.setter)
+    == plain_standings(results, week).sorted_by(it => it.setter)
+  night_of = Map.of(results, it => (it.report.route, it.night))
+  expect rows.map(it => (it.rank, night_of[it.route])).is_sorted()
 }
 
 test "a setter who leaves as night falls is gone from the standings" with scenarios {
