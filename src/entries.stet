@@ -24,7 +24,7 @@ pub data NewRoute { week: Date, name: RouteName, holds: List<Hold>, line: List<S
 pub NewRoute is Json
 
 // `grade` is none until it has been climbed, and also if nobody got up.
-data EntryView {
+pub data EntryView {
   id: Text,
   week: Date,
   nightfall: Moment,
@@ -134,7 +134,11 @@ fn list(caller: SignedIn<Text>, request: Request, paging: Paging) -> EntriesView
   })
 }
 
-// Someone else's route gets 404, as if it didn't exist.
 fn show(caller: SignedIn<Text>, id: Str) -> EntryView {
-  view_of(id, error.found(access.entry(database.state(), access.viewer_for(caller), id)))
+  find_view(database.state(), access.viewer_for(caller), id)
+}
+
+// Someone else's route gets 404, as if it didn't exist.
+pub fn find_view(state: State, viewer: Viewer, id: Str) -> EntryView {
+  view_of(id, error.found(access.entry(state, viewer, id)))
 }

@@ -17,6 +17,7 @@ import ./accounts
 import ./cliff { NightGap }
 import ./entries
 import ./nights
+import ./privacy
 import ./reports
 import ./standings
 import ./state { database }

@@ -9,6 +9,7 @@ import server/scenarios {
   Reply, TestClient, anonymous, as_user, becomes_true, day, hour, kill, move_clock, power_loss,
   start, wait,
 }
+import server/two_worlds
 import ./client { Audit }
 import ./client_svg
 import ./fixtures
@@ -460,6 +461,42 @@ fn set_up_setter(name: Str) -> Customer {
 test "no setter can see or change another's data" with scenarios {
   set_time_limit(5m)
   access_test.run(with_short_nights, set_up_setter, [:shared("/weeks/*"), :shared("/climbers")])
+}
+
+test "a rival can't tell that a route is waiting for the night" with scenarios {
+  set_time_limit(5m)
+  two_worlds.run(with_server, worlds => {
+    (ann, bo) = (sign_up("ann"), sign_up("bo"))
+    _ = worlds.secretly(
+      owner: ann,
+      outsiders: [bo, anonymous()],
+      () => ann.put("/routes/tonight", one_hold_at(80, 170).replace("Arete", "Secret")),
+    )
+
+    // A hold where Ann has one isn't refused as too close.
+    expect bo.put("/routes/tonight", one_hold_at(80, 170)).status() == 200
+    worlds.also_get(["/routes?limit=1", "/weeks/current/standings"])
+  })
+}
+
+// The two routes have the same name, grade and points, which is all that the standings show.
+test "a rival can't tell where a climbed route's holds are" with scenarios {
+  set_time_limit(5m)
+  two_worlds.run(with_short_nights, worlds => {
+    (ann, bo) = (sign_up("ann"), sign_up("bo"))
+    entered = worlds.secretly_either(
+      owner: ann,
+      outsiders: [bo, anonymous()],
+      () => ann.put("/routes/tonight", one_hold_at(80, 170)),
+      () => ann.put("/routes/tonight", one_of_each_kind().replace("170", "180")),
+    )
+
+    own = "/routes/{bo.put("/routes/tonight", one_hold_at(80, 170)).text_at("id")}"
+    wait(2m)
+    expect bo.get("/weeks/current/standings").int_at("standings.size") == 2
+    path = "/routes/{entered.text_at("id")}"
+    worlds.also_get(["{path}/climbs/pia", "{own}/climbs/pia", "/weeks/current/standings?limit=1"])
+  })
 }
 
 // This fails if a generated request breaks a rule in state.stet, causes a panic or gets a 500.

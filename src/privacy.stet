@@ -1,0 +1,61 @@
+// Proves that what a setter is told of one route doesn't depend on any rival's routes or reports,
+// whatever id they ask for. Nothing calls this code. The list of routes, and the writes, are left
+// to the tests in main.tests.
+import error
+import server/private_rows { Private }
+import ./access { Viewer }
+import ./entries
+import ./report { Report }
+import ./reports
+import ./state { Entry, EntryKey, State }
+
+// Adds, changes or removes a route and its report.
+pub data Edit { key: EntryKey, entry: Private<Entry>?, report: Private<Report>? }
+
+fn Edit.apply(self, edit state: State) {
+  if @entry is some(row) { state.entries.put(@key, row) } else { state.entries.remove(@key) }
+  if @report is some(row) { state.reports.put(@key, row) } else { state.reports.remove(@key) }
+}
+
+// A refusal could give a route away too, so it's compared like any other reply.
+type Reply<T> = found(T) | refused(error.Error)
+
+fn route_reply(state: State, viewer: Viewer, id: Str) -> Reply<entries.EntryView> {
+  :found(entries.find_view(state, viewer, id) catch refusal { return :refused(refusal) })
+}
+
+fn report_reply(state: State, viewer: Viewer, id: Str) -> Reply<reports.Climbed> {
+  :found(reports.find_climbed(state, viewer, id) catch refusal { return :refused(refusal) })
+}
+
+// This is for GET /routes/:id.
+pub fn routes_are_private(
+  edit state: State,
+  viewer: Viewer,
+  id: Str,
+  rivals: Edit,
+) -> ProofOnly<Bool> fails nothing {
+  claim result
+
+  if rivals.key.0 == viewer.setter() { return proof_only(true) }
+  before = route_reply(state, viewer, id)
+  rivals.apply(edit state)
+  after = route_reply(state, viewer, id)
+  proof_only(identical(before, after))
+}
+
+// The report, the replays and the picture are each made from what `find_climbed` returns.
+pub fn reports_are_private(
+  edit state: State,
+  viewer: Viewer,
+  id: Str,
+  rivals: Edit,
+) -> ProofOnly<Bool> fails nothing {
+  claim result
+
+  if rivals.key.0 == viewer.setter() { return proof_only(true) }
+  before = report_reply(state, viewer, id)
+  rivals.apply(edit state)
+  after = report_reply(state, viewer, id)
+  proof_only(identical(before, after))
+}
