@@ -21,6 +21,7 @@ The spec is a short brief, so these were decided without the owner.
 ## Other rules
 - Weeks begin on Monday at midnight UTC. A week isn't shown before it begins, and only the current one takes routes. A route that's entered on Sunday is climbed as the week ends, and counts for it.
 - A week's face follows from its date, so every server has the same one. It's saved with the week's first route, and a later release can't change it.
+- A report keeps the points that it was given, even if a later release changes the scoring.
 - A route is climbed once. A setter who enters nothing for a night gets no report for it.
 - A night that the server misses is made up when it next starts.
 - A route's name has 1 to 80 characters. Its line has at least one hold, names none twice, and leaves out the start and the finish.

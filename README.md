@@ -57,21 +57,36 @@ A list takes `?limit=` and `?from=`, which is the last page's `next`. A refusal 
 
 ## What's proved, and what isn't
 
-**Proved**
-- An ascent is a climb that ends with both hands on the finish. Its hardest move is one of greatest strain, and its grade comes from that. The route's grade is the lowest of its ascents'.
-- The holds that an ascent's shortcuts list as skipped are exactly those of your line that her hands never took.
-- A route that's accepted is within the week's kit, and has no hold in weak rock. No request or job can save one that hasn't passed that check.
-- No request or job changes a route after its nightfall, a saved report or a saved week's face, lowers a setter's points for a week, or changes one setter's rows on behalf of another. A setter's routes, reports and standings are removed only when all of their routes are, as on deleting the account.
-- A saved route or report is opened only as its setter, by the night's climbers, or by the store's own rules. The standings show every setter a route's name, grade and points.
+The numbers in brackets are those of the rules in NOTES.md.
 
-The proofs about saved data take the store's library on trust.
+**Proved about a report**
+- An ascent is a climb that ends with both hands on the finish. Its hardest move is one of greatest strain, and its grade comes from that. The route's grade is the lowest of its ascents'. [2, 3]
+- Your line makes no difference to anyone's moves, or to the grade. The wall that they climb has your holds and the face's own, and no others. No move that keeps to the rules of climbing is refused. [3]
+- The holds that an ascent's shortcuts list as skipped are exactly those of your line that her hands never took. [4]
+- The report and the replays that are made for you have the saved values in every field, and leave out no climber or move. A route shows its saved holds, line and grade, and a row of the standings its saved names, grade and points. These proofs stop at the record that becomes the JSON. [2, 4]
+- A report shows the points that were saved with it. One from the first release, which saved none, shows those of that release's scoring. [6]
 
-**Checked on every climb.** The search's moves are replayed before they're reported. It's proved that whatever passes the replay goes on from the start one limb at a time, on holds that are there, and within her reach and strength.
+**Proved about setting**
+- A route passes the check just when it keeps to the kit, stays off weak rock, keeps its spacing and has a valid line. No request or job can save one that hasn't passed. [5]
+
+**Proved of every request and job**
+- None changes a route after its nightfall, a saved report or a saved week's face, or one setter's rows on behalf of another. A climbed route stays climbed. A setter's routes, reports and standings are removed only when all of their routes are, as on deleting the account. [6, 7]
+- A route becomes climbed just when its report is saved, and has that report's grade. [6]
+- A setter's standing has the name, grade and points of one of their reports for that week, and never gets worse. No new report is better than it, and of two that tie, it has the earlier.
+- A saved route or report is opened only as its setter, by the night's climbers, or by the store's own rules. The standings show every setter a route's name, grade and points. [7]
+- What's found when you ask for one route, or for its report, replay or picture, doesn't depend on any rival's routes or reports, and nor does a refusal. This trusts the handlers to pass the real caller. [7]
+
+The proofs about saved data take the store's library on trust. They cover each change, and don't look again at rows that an earlier release saved. No proof says that a call returns, so none rules out a panic.
+
+**Checked as it runs, by proved checks**
+- The search's moves are replayed before they're reported. Whatever passes goes on from the start one limb at a time, on holds that are there, and within her reach, strength and stamina. Her hands are never on a chip or the ground, she rests just where the rules let her, and her fatigue adds up from each move's strain. [1, 2]
+- Before a report is saved, the route and the week that were climbed are compared with the saved ones. With that check, it's proved that no request or job can save any report but the climbers' own on that route and its week's face. [6]
 
 **Only tested**
-- That no easier way exists than the one she finds. The search is compared with a slow, plain one on small random faces.
-- The amounts of strain and fatigue, resting, the holds on either side of a shortcut, points and ranks.
-- That allowed routes are accepted, that holds keep their spacing, and that each week's sample can be climbed.
-- That the JSON and the pictures show what was saved, that sign-in keeps setters apart, and that every entered route gets its report despite crashes and a failing disk.
+- That no easier way exists than the one she finds. The search is compared with a slow, plain one on small random faces, and on eleven real weeks' faces with a whole kit. [3]
+- The amount of each move's strain, that she fits the start, the holds on either side of a shortcut, a new report's points, and the ranks and order of the standings.
+- That the handlers send what the proved functions make, and that the pictures show it. A client with none of the server's code replays each climb, works out the report and the picture's marks from the moves, and compares them. Five nights of standings are compared with a plain list.
+- That sign-in keeps setters apart, and that the list of routes, the standings and the writes tell a rival nothing more. Nothing checks how long a reply takes. [7]
+- That an allowed route is accepted over HTTP, that each week's sample can be climbed, and that every entered route gets its report despite crashes and a failing disk. [6]
 
 A route takes about 0.1 s to climb. The slowest that was found, with the whole kit in one cluster, takes under 3 s and 20 MB.
