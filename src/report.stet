@@ -29,6 +29,9 @@ pub fn report_on(brief: Brief, route: Route) -> Report {
     climb.climber == climbers[i] and is_true_account(brief.face, route, climb)
   }
 
+  // Each climb is the way that the search found, given all of the route's holds.
+  claim every climb in result.climbs { is_way_found(brief.face, route, climb) }
+
   // No ascent is easier than the route's grade, and one is that easy.
   claim every climb in result.climbs {
     if climb.ascent is some(ascent) { result.grade is some(grade) and grade <= ascent.grade }
@@ -85,6 +88,7 @@ pub proof fn the_line_is_ignored(brief: Brief, a: Route, b: Route) {
 
 fn send_up(face: Face, route: Route, climber: Climber) -> Climb {
   claim result.climber == climber and is_true_account(face, route, result)
+  claim is_way_found(face, route, result)
 
   wall = Wall(face, route.holds)
   steps = replay.replay(wall, climber, search.easiest_way(wall, climber))
@@ -115,6 +119,12 @@ spec fn is_true_account(face: Face, route: Route, climb: Climb) -> Bool {
     and (every step in climb.steps { replay.is_on_route(face, route.holds, step.move.to) })
     and (climb.ascent is not none) == ends_at_finish(face, climb.steps)
     and if climb.ascent is some(ascent) { describes(face, route.line, climb.steps, ascent) }
+}
+
+spec fn is_way_found(face: Face, route: Route, climb: Climb) -> Bool {
+  if search.easiest_way(Wall(face, route.holds), climb.climber) returns way {
+    way.size == climb.steps.size and every i, step in climb.steps { step.move == way[i] }
+  }
 }
 
 spec fn ends_at_finish(face: Face, steps: [Step]) -> Bool {
