@@ -51,6 +51,12 @@ A list takes `?limit=` and `?from=`, which is the last page's `next`. A refusal 
 
 **Climbing.** A climber's `reach` limits how far a hand can be from a foot, her `span` one hand from the other, and her `stride` her feet. A move's strain comes from the holds that carry her and the one she catches, the slope, and how stretched, bunched up or off balance she is. It can't be more than her `strength`. A fifth of it adds to her fatigue, which can't pass her `stamina`. She rests, and loses all of that, when both feet are on wide holds and a hand is on a rung, or on a jug that isn't on an overhang. She has finished when both hands are on the finish.
 
+**Strain.** A move's strain is the sum of these. Each division and each distance is rounded down.
+- To move a hand: the strain to hang from the other hand's hold, half of that for the hold she catches, and the strain to stand on each foothold. If the hand that she hangs by is out to the side of both feet, add 1 for each 10 cm.
+- To move a foot: the average strain to hang from her two handholds, and the strain to stand on the other foothold.
+- The slope at her lower hand after the move, which is 0 for a slab, 3 for vertical rock and 7 for an overhang.
+- Her posture after the move, in percent of her reach. Add 1 for each 2 by which the longest distance from a hand to a foot is over 70, and for each 2 by which her lower hand's height above her higher foot is under 45.
+
 **Grading.** Each climber takes the way whose hardest move is easiest, and of those the one with the least strain in all. Her grade is 1 for a hardest strain of 0 to 4, 2 for 5 to 9, and so on. The route gets the lowest of their grades.
 
 **Scoring.** The requested grade earns 300 points, one grade off 200, and two off 100. Each ascent adds 10, and up to 10 more as the holds that her hands took match your line. A route that nobody gets up has no grade and no points.
@@ -79,13 +85,13 @@ The numbers in brackets are those of the rules in NOTES.md.
 The proofs about saved data take the store's library on trust. They cover each change, and don't look again at rows that an earlier release saved. No proof says that a call returns, so none rules out a panic.
 
 **Checked as it runs, by proved checks**
-- The search's moves are replayed before they're reported. Whatever passes goes on from the start one limb at a time, on holds that are there, and within her reach, strength and stamina. Her hands are never on a chip or the ground, she rests just where the rules let her, and her fatigue adds up from each move's strain. [1, 2]
+- The search's moves are replayed before they're reported. Whatever passes goes on from the start one limb at a time, on holds that are there, and within her reach, strength and stamina. Her hands are never on a chip or the ground, she rests just where the rules let her, and her fatigue adds up from each move's strain. That strain is what the game's one formula gives for that move. [1, 2]
 - Before a report is saved, the route and the week that were climbed are compared with the saved ones. With that check, it's proved that no request or job can save any report but the climbers' own on that route and its week's face. [6]
 
 **Only tested**
 - That no easier way exists than the one she finds. The search is compared with a slow, plain one on small random faces, and on eleven real weeks' faces with a whole kit. [3]
-- The amount of each move's strain, that she fits the start, the holds on either side of a shortcut, a new report's points, and the ranks and order of the standings.
-- That the handlers send what the proved functions make, and that the pictures show it. A client with none of the server's code replays each climb, works out the report and the picture's marks from the moves, and compares them. Five nights of standings are compared with a plain list.
+- That the formula for strain is the one above, that she fits the start, the holds on either side of a shortcut, a new report's points, and the ranks and order of the standings.
+- That the handlers send what the proved functions make, and that the pictures show it. A client with none of the server's code replays each climb, works out each strain, the report and the picture's marks from the moves, and compares them. Five nights of standings are compared with a plain list.
 - That sign-in keeps setters apart, and that the list of routes, the standings and the writes tell a rival nothing more. Nothing checks how long a reply takes. [7]
 - That an allowed route is accepted over HTTP, that each week's sample can be climbed, and that every entered route gets its report despite crashes and a failing disk. [6]
 

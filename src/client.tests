@@ -105,6 +105,8 @@ fn follow(face: Face, route: Route, replay: Replay) {
     limb = limbs.find(move.limb) else panic("that's a limb")
     expect move.number == at + 1 and move.from == held[limb]
     expect move.to != move.from and on_the_rock.has(move.to)
+    expect move.strain
+      == holding_strain(held, limb, move.to) + ending_strain(face, replay.climber, move.stance)
     held[limb] = move.to
     expect move.stance.holds() == held and can_hold(replay.climber, move.stance)
 
@@ -130,13 +132,59 @@ fn can_hold(climber: Climber, stance: Stance) -> Bool {
     and is_within(climber.stride, feet[0], feet[1])
 }
 
+// The strain to hang from a hold, and the strain to stand on it.
+table strains(kind: Str) -> (Int, Int) {
+  "jug"    => (4, 1)
+  "edge"   => (10, 2)
+  "pocket" => (14, 5)
+  "sloper" => (18, 4)
+  "crimp"  => (22, 3)
+  "chip"   => (0, 4)
+  else     => (0, 0)
+}
+
+// `held` is in the order of `limbs`, and `limb` is the position of the one that moves.
+fn holding_strain(held: [Hold], limb: Int, to: Hold) -> Int {
+  (hang, stand) = (held.map(it => strains(it.kind).0), held.map(it => strains(it.kind).1))
+  if limb >= 2 { return (hang[0] + hang[1]) / 2 + stand[5 - limb] }
+
+  other = 1 - limb
+  offsets = held[2..].map(foot => held[other].x - foot.x)
+  swing = if offsets[0] * offsets[1] > 0 { min(offsets[0].abs(), offsets[1].abs()) } else { 0 }
+  hang[other] + strains(to.kind).0 / 2 + stand[2] + stand[3] + swing / 10
+}
+
+// What the slope and her posture add to a move that ends in this stance.
+fn ending_strain(face: Face, climber: Climber, stance: Stance) -> Int {
+  var longest = 0, shortest_rise = Int.max_value()
+  for hand in [stance.left_hand, stance.right_hand] {
+    for foot in [stance.left_foot, stance.right_foot] {
+      longest = max(longest, ((hand.x - foot.x).pow(2) + (hand.y - foot.y).pow(2)).isqrt())
+      shortest_rise = min(shortest_rise, hand.y - foot.y)
+    }
+  }
+
+  slope = match slope_at(face, min(stance.left_hand.y, stance.right_hand.y)) {
+    "slab" => 0
+    "vertical" => 3
+    else => 7
+  }
+
+  (stretch, crouch) = (100 * longest / climber.reach, 100 * shortest_rise / climber.reach)
+  slope + max(stretch - 70, 0) / 2 + max(45 - crouch, 0) / 2
+}
+
+fn slope_at(face: Face, y: Int) -> Text {
+  band = face.bands.filter(it => it.from_y <= y).max_by(it => it.from_y)
+  band?.slope else panic("the first band begins at the ground")
+}
+
 fn can_rest(face: Face, stance: Stance) -> Bool {
   feet_are_good = [stance.left_foot, stance.right_foot].all(
     foot => foot.kind is "ground" | "rung" | "jug" | "edge" | "sloper"
   )
   feet_are_good and [stance.left_hand, stance.right_hand].any(hand => {
-    band = face.bands.filter(it => it.from_y <= hand.y).max_by(it => it.from_y)
-    hand.kind == "rung" or (hand.kind == "jug" and band?.slope != "overhang")
+    hand.kind == "rung" or (hand.kind == "jug" and slope_at(face, hand.y) != "overhang")
   })
 }
 

@@ -57,7 +57,8 @@ pub proof fn no_fair_move_is_refused(
   }
 }
 
-// The rest restates the spec's rules for the claims, without using the code that enforces them.
+// The rest restates the spec's rules for the claims, without using the code that enforces them. It
+// takes only `Climber.strain` from there, which defines a move's strain.
 
 // The setter placed this hold, or the week's face came with it.
 pub spec fn is_on_route(face: Face, placed: [Hold], hold: Hold) -> Bool {
@@ -75,6 +76,7 @@ pub spec fn is_fair(face: Face, climber: Climber, steps: [Step]) -> Bool {
     moves_one_limb(stance_before(face, steps, i), step.move, step.stance)
       and is_within_reach(climber, step.stance)
       and is_a_posture(step.stance)
+      and step.strain == climber.strain(face, stance_before(face, steps, i), step.move)
       and step.strain <= climber.strength
       and tires_her(climber, fatigue_before(steps, i), step)
       and step.rests == can_rest(face, step.stance)
