@@ -76,7 +76,7 @@ The numbers in brackets are those of the rules in NOTES.md.
 - A route passes the check just when it keeps to the kit, stays off weak rock, keeps its spacing and has a valid line. No request or job can save one that hasn't passed. [5]
 
 **Proved of every request and job**
-- None changes a route after its nightfall, a saved report or a saved week's face, or one setter's rows on behalf of another. A climbed route stays climbed. A setter's routes, reports and standings are removed only when all of their routes are, as on deleting the account. [6, 7]
+- None changes a route after its nightfall, a saved report or a saved week's face, or one setter's rows on behalf of another. A climbed route stays climbed. A route is removed only once its setter's account is gone, and a report or a standing only with the routes. The job that removes them checks for the account on every call. [6, 7]
 - A route becomes climbed just when its report is saved, and has that report's grade. [6]
 - A setter's standing has the name, grade and points of one of their reports for that week, and never gets worse. No new report is better than it, and of two that tie, it has the earlier.
 - A saved route or report is opened only as its setter, by the night's climbers, or by the store's own rules. The standings show every setter a route's name, grade and points. [7]

@@ -81,6 +81,7 @@ pub fn State.keep_brief(edit self, week: Date) -> Brief {
 pub fn State.remove_member(edit self, edit tx: Tx, _member_id: Str) {
   // A new table won't compile until it's listed here.
   State { briefs: _, entries: _, standings: _, reports: _ } = self
+  if tx.members.get(tx.user_id) is not none { panic("a member's rows go after their account") }
   _ = @entries.remove_range(:under(tx.user_id))
   _ = @standings.remove_range(:under(tx.user_id))
   _ = @reports.remove_range(:under(tx.user_id))
@@ -108,6 +109,14 @@ pub State is saved_state.Stored {
     true_owner = entries.all_new_values(before.entries, row => row.owner, id => id == tx.user_id)
     kept_true_owner = tx.keeps_rule("a route belongs to its setter", true_owner)
     proved require kept_true_owner
+
+    // The rules below let a report or a standing go only with its setter's routes.
+    only_leavers = entries.all_changes(before.entries, ((setter, _), _, new_row) => {
+      new_row is not none or tx.members.get(setter) is none
+    })
+
+    kept_only_leavers = tx.keeps_rule("a route goes only with its setter's account", only_leavers)
+    proved require kept_only_leavers
 
     in_time = entries.all_changes(before.entries, ((setter, _), old_row, new_row) => {
       setter_has_left = entries.count_under(setter) == 0

@@ -2,6 +2,7 @@
 // would notice if a rule were weakened or removed. Each expects its own rule to be the one that
 // refuses the edit, so that another can't cover for it.
 
+import server/members
 import ./rock { Hold }
 import ./sample
 
@@ -85,6 +86,17 @@ test "a setter can change only their own routes" {
 test "a route belongs to its setter" {
   expect refusal("bo", state => state.entries.put(("bo", "1"), Private("ann", an_entry())))
     == "a route belongs to its setter"
+}
+
+// The other tests' setters have no accounts, so this rule lets their routes go.
+test "a route goes only with its setter's account" {
+  var tx = saved_state.fake_tx("", evening), before = State {}
+  id = members.add_account(edit tx, "ann", members.no_password(), database).id
+  save(edit before, id, "1", an_entry())
+  var own = saved_state.fake_tx(id, evening)
+  own.members = tx.members
+  saved_state.run_rules(before, State {}, edit own)
+  expect own.broken_rule?.text() == "a route goes only with its setter's account"
 }
 
 test "a route can't change after nightfall" {
