@@ -432,6 +432,18 @@ test "a setter who leaves as night falls is gone from the standings" with scenar
   })
 }
 
+test "whoever takes a leaver's name gets nothing from the route that was waiting" with scenarios {
+  with_short_nights(() => {
+    leaver = sign_up("ann")
+    path = enter_ladder(leaver)
+    expect leaver.delete("/me").status() == 204
+    ann = sign_up("ann")
+    wait(2m)
+    expect ann.get(path).status() == 404 and ann.get("/routes").int_at("routes.size") == 0
+    expect rows_of(ann.get("/weeks/current/standings")).is_empty()
+  })
+}
+
 test "a face and a climbed route can be drawn, and a route's name can't add markup" with scenarios {
   with_short_nights(() => {
     face = anonymous().get("/weeks/current/picture")

@@ -32,7 +32,7 @@ pub fn add_work(edit router: http.Router<Text>) {
       job => climb(operator, job.value),
       (state, tx, outing, outcome) => {
         tx.act_for(operator, outing.setter)
-        if outcome is some(made) { save_report(edit state, tx, outing.id, made) }
+        save_report(edit state, tx, outing.id, outcome)
       },
       options,
     )
@@ -74,11 +74,12 @@ fn climb(operator: Operator, outing: Outing) -> Outcome? {
     else fail error.unavailable("the climbers were called back")
 }
 
-fn save_report(edit state: State, tx: Tx, id: Str, outcome: Outcome) {
+fn save_report(edit state: State, tx: Tx, id: Str, answer: Outcome?) {
   // A setter who has left has no rows, or soon won't have.
   viewer = access.writer_for(tx)
   setter = tx.members.get(tx.user_id) else return
-  var entry = access.entry(state, viewer, id) else return
+  outcome = answer else panic("a route is climbed unless its setter has left")
+  var entry = access.entry(state, viewer, id) else panic("a route goes only with its setter")
   if entry.progress is not :climbing { panic("an outing's report is saved once") }
   if outcome.route != entry.route or state.saved_brief(entry.week) != outcome.brief {
     panic("neither a route nor its brief changes after nightfall")
