@@ -77,6 +77,7 @@ The numbers in brackets are those of the rules in NOTES.md.
 
 **Proved of every request and job**
 - None changes a route after its nightfall, a saved report or a saved week's face, or one setter's rows on behalf of another. A climbed route stays climbed. A route is removed only once its setter's account is gone, and a report or a standing only with the routes. The job that removes them checks for the account on every call. [6, 7]
+- A route is added only to the current week, and for a night that's at most a day away.
 - A route becomes climbed just when its report is saved, and has that report's grade. [6]
 - A setter's standing has the name, grade and points of one of their reports for that week, and never gets worse. No new report is better than it, and of two that tie, it has the earlier.
 - A saved route or report is opened only as its setter, by the night's climbers, or by the store's own rules. The standings show every setter a route's name, grade and points. [7]

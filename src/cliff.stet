@@ -20,6 +20,8 @@ pub fn week_end(week: Date) -> Moment { week.start_of_day() + 168h }
 pub type NightGap = Int where it >= 1 and 86_400 % it == 0
 
 pub fn next_nightfall(now: Moment, gap: NightGap) -> Moment {
+  claim now < result <= now + 24h
+
   Moment.from_ms((now.ms().floor_div(1000 * gap) + 1) * 1000 * gap)
 }
 

@@ -82,7 +82,7 @@ test "routes that are sent at the same time leave one for each setter" with scen
   })
 }
 
-test "a route is refused with the reason, if it's in weak rock, off the face or late"
+test "a route is refused with the reason, if it's in weak rock, off the face, early or late"
     with scenarios {
   with_server(() => {
     ann = sign_up("ann")
@@ -93,7 +93,10 @@ test "a route is refused with the reason, if it's in weak rock, off the face or 
     expect weak.text_at("message") == "holds[0] is in weak rock"
     expect ann.put("/routes/tonight", one_hold_at(401, 170)).status() == 400
 
-    wait(7 * day)
+    early = ann.put("/routes/tonight", one_hold_at(80, 170).replace("03-01", "03-08"))
+    expect early.status() == 409 and early.text_at("error") == "week_not_open"
+
+    wait(cliff.week_end(cliff.week_at(Clock.now())) - Clock.now())
     late = log_in("ann").put("/routes/tonight", one_hold_at(80, 170))
     expect late.status() == 409 and late.text_at("error") == "week_not_open"
   })

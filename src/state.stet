@@ -127,6 +127,15 @@ pub State is saved_state.Stored {
     kept_in_time = tx.keeps_rule("a route can't change after nightfall", in_time)
     proved require kept_in_time
 
+    // Otherwise a late route could change the standings of a week that has ended.
+    is_open = entries.all_changes(before.entries, ((setter, _), old_row, new_row) => {
+      entry = new_row?.read(private_rows.read_as(setter)) else return true
+      old_row is not none or is_for_tonight(entry, tx.now)
+    })
+
+    kept_open = tx.keeps_rule("a new route is for this week, and the coming night", is_open)
+    proved require kept_open
+
     in_order = entries.all_changes(before.entries, ((setter, _), old_row, new_row) => {
       reader = private_rows.read_as(setter)
       goes_forward(old_row?.read(reader)?.progress, new_row?.read(reader)?.progress)
@@ -249,6 +258,10 @@ fn goes_forward(before: Progress?, after: Progress?) -> Bool {
     (some(:climbing), some(:waiting)) => false
     else => true
   }
+}
+
+fn is_for_tonight(entry: Entry, now: Moment) -> Bool {
+  entry.week == time.date(now).monday() and entry.nightfall <= now + 24h
 }
 
 fn is_in_time(before: read Entry?, after: read Entry?, now: Moment) -> Bool {

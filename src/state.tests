@@ -120,6 +120,18 @@ test "a route can't change after nightfall" {
     == rule
 }
 
+test "a new route is for this week, and the coming night" {
+  rule = "a new route is for this week, and the coming night"
+  tonight = Entry { ..an_entry(), nightfall: evening + 24h }
+  expect refusal("bo", state => save(edit state, "bo", "1", tonight)) is none
+  expect refusal("bo", state => save(edit state, "bo", "1", tonight), now: evening - 1ms) == rule
+
+  // It's the first moment of the next week, or the last of the one before.
+  now = each(cliff.week_end(week), week.start_of_day() - 1ms)
+  entry = Entry { ..an_entry(), nightfall: now + 1h }
+  expect refusal("bo", state => save(edit state, "bo", "1", entry), now) == rule
+}
+
 test "a route is climbed once, and stays climbed" {
   rule = "a route is climbed once, and stays climbed"
   sent_out = Entry { ..an_entry(), progress: :climbing }
