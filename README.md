@@ -74,6 +74,7 @@ The numbers in brackets are those of the rules in NOTES.md.
 
 **Proved about setting**
 - A route passes the check just when it keeps to the kit, stays off weak rock, keeps its spacing and has a valid line. No request or job can save one that hasn't passed. [5]
+- Once a week's face is saved, that's the one that the store gives out, and no handler can invent its own.
 
 **Proved of every request and job**
 - None changes a route after its nightfall, a saved report or a saved week's face, or one setter's rows on behalf of another. A climbed route stays climbed. A route is removed only once its setter's account is gone, and a report or a standing only with the routes. The job that removes them checks for the account on every call. [6, 7]

@@ -6,5 +6,7 @@ limits src/main.stet
   may read $BACKUP_SENT
   // `including` lets an operator link a subfolder to another disk, which they name in MORE_DATA.
   may edit ($DATA or data) including $MORE_DATA
+  // A week that has routes keeps its saved face, so everyone else has to ask the store for it.
+  only src/state may use src/cliff.invent_brief
   // Every change is covered by the proofs of the rules in src/state.stet.
   nobody may use saved_state.Tx.skip_proof

@@ -67,7 +67,11 @@ pub const database = saved_state.Database<State>.new()
 
 pub fn State.saved_brief(self, week: Date) -> Brief? { @briefs.get(week) }
 
-pub fn State.brief(self, week: Date) -> Brief { @saved_brief(week) else cliff.invent_brief(week) }
+pub fn State.brief(self, week: Date) -> Brief {
+  claim if @saved_brief(week) is some(saved) { result == saved }
+
+  @saved_brief(week) else cliff.invent_brief(week)
+}
 
 // A brief is saved with its week's first route, so that a release which invents other faces can't
 // move the rock under anyone's holds.
