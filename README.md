@@ -69,7 +69,7 @@ The numbers in brackets are those of the rules in NOTES.md.
 - An ascent is a climb that ends with both hands on the finish. Its hardest move is one of greatest strain, and its grade comes from that. The route's grade is the lowest of its ascents'. [2, 3]
 - Your line makes no difference to anyone's moves, or to the grade. The wall that they climb has your holds and the face's own, and no others. No move that keeps to the rules of climbing is refused. [3]
 - The holds that an ascent's shortcuts list as skipped are exactly those of your line that her hands never took. [4]
-- The report and the replays that are made for you have the saved values in every field, and leave out no climber or move. A route shows its saved holds, line and grade, and a row of the standings its saved names, grade and points. These proofs stop at the record that becomes the JSON. [2, 4]
+- The report and the replays that are made for you have the saved values in every field, and leave out no climber or move. A route shows its saved holds, line, status and grade, and a row of the standings its saved names, grade and points. These proofs stop at the record that becomes the JSON. [2, 4]
 - A report shows the points that were saved with it. One from the first release, which saved none, shows those of that release's scoring. [6]
 
 **Proved about setting**

@@ -38,10 +38,7 @@ pub data EntryView {
 EntryView is Json { writes_null = true }
 
 fn view_of(id: Str, entry: Entry) -> EntryView {
-  claim result.id == id and result.week == entry.week and result.nightfall == entry.nightfall
-  claim result.name == entry.route.name
-  claim result.holds == entry.route.holds and result.line == entry.route.line
-  claim result.grade == if entry.progress is :climbed(saved) { saved } else { none }
+  claim shows_entry(result, id, entry)
 
   Route { name, holds, line } = entry.route
   (status, grade) = match entry.progress {
@@ -51,6 +48,20 @@ fn view_of(id: Str, entry: Entry) -> EntryView {
   }
 
   EntryView { id, week: entry.week, nightfall: entry.nightfall, status, grade, name, holds, line }
+}
+
+// This takes the view apart, so a new field won't compile until it's listed here.
+spec fn shows_entry(view: EntryView, entry_id: Str, entry: Entry) -> Bool {
+  EntryView { id, week, nightfall, status, grade, name, holds, line } = view
+  id == entry_id
+    and (week, nightfall) == (entry.week, entry.nightfall)
+    and name == entry.route.name
+    and holds == entry.route.holds
+    and line == entry.route.line
+    and (status == "waiting") == (entry.progress is :waiting)
+    and (status == "climbing") == (entry.progress is :climbing)
+    and (status == "climbed") == (entry.progress is :climbed(_))
+    and grade == if entry.progress is :climbed(saved) { saved } else { none }
 }
 
 // Saves the caller's route for the coming night, in place of any that they've already left for it.
@@ -140,5 +151,11 @@ fn show(caller: SignedIn<Text>, id: Str) -> EntryView {
 
 // Someone else's route gets 404, as if it didn't exist.
 pub fn find_view(state: State, viewer: Viewer, id: Str) -> EntryView {
+  claim if succeeds {
+    reader = private_rows.read_as(viewer.setter())
+    state.entries.row((viewer.setter(), id))?.read(reader) is some(entry)
+      and shows_entry(result, id, entry)
+  }
+
   view_of(id, error.found(access.entry(state, viewer, id)))
 }
