@@ -8,6 +8,10 @@ The spec is a short brief, so these were decided without the owner.
 - **Is there one night in a week, or seven?** Seven. A setter can send a route each day, and their best of the week counts.
 - **How is the competition won?** The spec doesn't say. Meeting the requested grade counts most, and then how many climbers get up and how closely they keep to the line.
 - **May setters see each other's routes?** No, even after the week has ended. They see only the standings.
+- **Should joining take an invitation?** It doesn't, and nothing keeps a person to one account. Each extra account is another try a night, and routes are climbed two at a time. One address may make 600 accounts an hour, so a day's worth, each with the slowest route, could hold up everyone's reports for about five hours. Invitations would end both.
+- **Should names be checked before rivals see them?** A route's name may be blank, or have control characters. A setter's may look like another's, as "ann" does with a Cyrillic "а". Refusing those would also refuse some names that are honestly meant.
+- **Must a coming week's face be secret?** It isn't shown, but anyone with this source can work it out from the date, and try routes on it. A secret seed would stop that, but servers would no longer share their faces.
+- **May the sample meet the requested grade?** It does in about one week in a hundred, and then earns most of the points as it stands. The request could be raised in those weeks.
 
 ## Rules that must always hold
 1. A climber moves one limb at a time, and never exceeds her reach.

@@ -37,7 +37,7 @@ This signs up, enters the week's sample route with its jugs changed to edges, an
 | `GET /weeks/:week/standings` | The setters, ranked by their best route of the week |
 | `POST /logout`, `DELETE /me` | End the session, or delete the account |
 
-A list takes `?limit=` and `?from=`, which is the last page's `next`. A refusal is `{error, message}`.
+A list takes `?limit=` and `?from=`, which is the last page's `next`. With a `from` that it can't read, it starts again at the first page. A refusal is `{error, message}`.
 
 ## The game
 
@@ -80,8 +80,8 @@ The numbers in brackets are those of the rules in NOTES.md.
 - None changes a route after its nightfall, a saved report or a saved week's face, or one setter's rows on behalf of another. A climbed route stays climbed. A route is removed only once its setter's account is gone, and a report or a standing only with the routes. The job that removes them checks for the account on every call. [6, 7]
 - A route is added only to the current week, and for a night that's at most a day away.
 - A route becomes climbed just when its report is saved, and has that report's grade. [6]
-- A setter's standing has the name, grade and points of one of their reports for that week, and never gets worse. No new report is better than it, and of two that tie, it has the earlier.
-- A saved route or report is opened only as its setter, by the night's climbers, or by the store's own rules. The standings show every setter a route's name, grade and points. [7]
+- A setter's standing has the route's name, the grade and the points of one of their reports for that week, and never gets worse. No new report is better than it, and of two that tie, it has the earlier.
+- A saved route or report is opened only as its setter, by the night's climbers, or by the store's own rules and indexes. The standings show every setter a route's name, grade and points. Their `next` also holds the last row's account id and night. [7]
 - What's found when you ask for one route, or for its report, replay or picture, doesn't depend on any rival's routes or reports, and nor does a refusal. This trusts the handlers to pass the real caller. [7]
 
 The proofs about saved data take the store's library on trust. They cover each change, and don't look again at rows that an earlier release saved. No proof says that a call returns, so none rules out a panic.
@@ -92,9 +92,9 @@ The proofs about saved data take the store's library on trust. They cover each c
 
 **Only tested**
 - That no easier way exists than the one she finds. The search is compared with a slow, plain one on small random faces, and on eleven real weeks' faces with a whole kit. [3]
-- That the formula for strain is the one above, that she fits the start, the holds on either side of a shortcut, a new report's points, and the ranks and order of the standings.
+- That the formula for strain is the one above, that she fits the start, the holds on either side of a shortcut, a new report's points, and the ranks, order and setters' names in the standings.
 - That the handlers send what the proved functions make, and that the pictures show it. A client with none of the server's code replays each climb, works out each strain, the report and the picture's marks from the moves, and compares them. Five nights of standings are compared with a plain list.
 - That sign-in keeps setters apart, and that the list of routes, the standings and the writes tell a rival nothing more. Nothing checks how long a reply takes. [7]
-- That an allowed route is accepted over HTTP, that each week's sample can be climbed, and that every entered route gets its report despite crashes and a failing disk. [6]
+- That an allowed route is accepted over HTTP, that the samples for 2027 can be climbed, that no route is climbed before its nightfall, and that every entered route gets its report despite crashes and a failing disk. [6]
 
 A route takes about 0.1 s to climb. The slowest that was found, with the whole kit in one cluster, takes under 3 s and 20 MB.
