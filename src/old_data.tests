@@ -1,0 +1,45 @@
+// test/old_data is a data folder from the last release that took any name for a route, without its
+// padding. test/old_replies has what that release sent from it.
+import time
+import server/scenarios { as_user, becomes_true, hour, kill, move_clock, start, wait }
+import ./main
+
+const old_files = embed "../test/old_data/"
+const old_routes: Str = embed "../test/old_replies/routes.json"
+const old_report: Str = embed "../test/old_replies/report.json"
+
+// This is Bo's session in that data. He can't log in, since scenes don't use real password hashes.
+const old_token = "s_6c6cdc08f99dbc2a7ade9b4bc5c46a97"
+
+// Starts this build on that data, eleven hours before nightfall. Bo has a climbed route that's
+// named "a\u{0}b", and a waiting one that's named " ".
+fn with_old_data(scenario: fn(scenarios.TestClient)) {
+  scenarios.run(main.main, autostart: false, () => {
+    for (name, contents) in old_files { scenarios.write_file("data/{name}", contents) }
+    move_clock((time.parse("2027-01-09T13:00:00Z") else panic("that's a time")) - Clock.now())
+    start([])
+    scenario(as_user("bo").with_header("authorization", "Bearer {old_token}"))
+  })
+}
+
+test "a route that was saved under a blank or unprintable name keeps it" with scenarios {
+  with_old_data(bo => {
+    routes = bo.get("/routes")
+    expect routes.body == old_routes
+    expect (routes.text_at("routes.0.name"), routes.text_at("routes.0.status")) == (" ", "waiting")
+    expect routes.text_at("routes.1.name") == "a\u{0}b"
+    (waiting, climbed) =
+      ("/routes/{routes.text_at("routes.0.id")}", "/routes/{routes.text_at("routes.1.id")}")
+    standings = `[{"rank":1,"setter":"bo","route":"a\u0000b","grade":4,"points":83}]`
+    expect bo.get("{climbed}/report").body == old_report
+    expect bo.get("/weeks/current/standings").json_at("standings") == standings
+
+    wait(11 * hour)
+    expect becomes_true(15m, () => bo.get(waiting).text_at("status") == "climbed")
+    kill()
+    start([])
+    expect bo.get("{waiting}/report").text_at("route") == " "
+    expect bo.get("{climbed}/report").body == old_report
+    expect bo.get("/weeks/current/standings").json_at("standings") == standings
+  })
+}
