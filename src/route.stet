@@ -4,7 +4,39 @@ import ./cliff { Brief }
 import ./replay { is_on_route }
 import ./rock { Across, Face, Hold, Obstacle, Up }
 
+// A new route's name also has to pass `name_flaw`. That isn't in this type, since routes that were
+// saved under other names still have to be read.
 pub type RouteName = Text where 1 <= it.char_count() <= 80
+
+pub type NameFlaw = unprintable | blank
+
+// Returns why a name would spoil the standings, which every rival is sent.
+pub fn name_flaw(name: Str) -> NameFlaw? {
+  // A name that passes isn't blank, and has no control character or line break.
+  claim if result is none {
+    not name.is_blank() and every code in utf8_chars(name) {
+      0x20 <= code <= 0x7e or (code >= 0xa0 and code != 0x2028 and code != 0x2029)
+    }
+  }
+
+  chars = name.char_list()
+  if chars.any(is_unprintable) { return :unprintable }
+  if chars.all(is_blank) { return :blank }
+  none
+}
+
+// `Char.is_unsafe_to_print` would also refuse the direction marks, which a name may have.
+fn is_unprintable(c: Char) -> Bool {
+  is_control = c is '\u{0}'..='\u{1f}' | '\u{7f}'..='\u{9f}'
+  is_separator = c is '\u{2028}' | '\u{2029}'
+  sets_direction = c is '\u{202a}'..='\u{202e}' | '\u{2066}'..='\u{2069}'
+  is_control or is_separator or sets_direction
+}
+
+// `Str.is_blank` leaves out the direction marks, U+200E and U+200F.
+fn is_blank(c: Char) -> Bool {
+  c.is_space() or c is '\u{200b}'..='\u{200f}' | '\u{2060}' | '\u{feff}'
+}
 
 // A place on the face. No two holds share one, so it's also how a setter names a hold.
 pub data Spot { x: Across, y: Up }

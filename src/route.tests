@@ -1,3 +1,4 @@
+import unicode
 import ./fixtures { bare_face, brief_for, jug }
 import ./rock { WeakPatch }
 
@@ -37,4 +38,51 @@ test "the line is made of handholds between the start and the finish, each named
 
   (x, y) = each((0, 0), (300, 200), (200, 130), (200, 770))
   expect flaw_in([rung(200)], [placed, Spot { x, y }]) == :not_a_handhold(1)
+}
+
+fn codes_with(property: Str) -> List<Int> {
+  ranges = unicode.property_ranges(property) else panic("Unicode has that property")
+  ranges.chunks(2)
+    .list()
+    .flat_map(range => List.filled_by(range[1] - range[0] + 1, i => range[0] + i))
+}
+
+// These come from Unicode's own tables, and share nothing with `name_flaw`. Its Bidi_Control
+// includes three direction marks, which a name may have.
+const unprintable_codes = Set.of(["Cc", "Zl", "Zp", "Bidi_Control"].flat_map(it => codes_with(it)))
+  .difference(Set.of([0x61c, 0x200e, 0x200f]))
+
+const blank_codes =
+  Set.of(codes_with("White_Space") + [0x200b, 0x200c, 0x200d, 0x200e, 0x200f, 0x2060, 0xfeff])
+
+fn expected_flaw(codes: [Int]) -> NameFlaw? {
+  if codes.any(code => unprintable_codes.has(code)) { return :unprintable }
+  if codes.all(code => blank_codes.has(code)) { return :blank }
+  none
+}
+
+test "each character is judged as Unicode's tables say, alone and inside a name" {
+  for code in 0..=0x10ffff {
+    c = Char.of(u32(code)) else continue
+    expect name_flaw("{c}") == expected_flaw([code])
+    expect (name_flaw("a{c}b") is none) == not unprintable_codes.has(code)
+  }
+}
+
+type Pick = blank | control | letter
+
+test "so is any mix of blanks, controls and letters" (picks: List<(Pick, u8)>) {
+  var name = "", codes = List<Int>()
+  for (pick, at) in picks {
+    choices: List<Int> = match pick {
+      :blank => blank_codes.keys()
+      :control => unprintable_codes.keys()
+      :letter => [0x61, 0x5ca9, 0x1f9d7]
+    }
+
+    code = choices[Int(at) % choices.size]
+    codes.push(code)
+    name.push_char(Char.of(u32(code)) else panic("that's a character"))
+    expect name_flaw(name) == expected_flaw(codes)
+  }
 }

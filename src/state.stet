@@ -158,6 +158,17 @@ pub State is saved_state.Stored {
     kept_allowed = tx.keeps_rule("a route keeps to its week's rules of setting", allowed)
     proved require kept_allowed
 
+    // The standings take their names from routes. One that's older than this rule keeps its own.
+    well_named = entries.all_changes(before.entries, ((setter, _), old_row, new_row) => {
+      reader = private_rows.read_as(setter)
+      entry = new_row?.read(reader) else return true
+      old_row?.read(reader)?.route == entry.route or route.name_flaw(entry.route.name) is none
+    })
+
+    kept_well_named =
+      tx.keeps_rule("a route is entered under a name that's fit to show", well_named)
+    proved require kept_well_named
+
     // A report is added for one of the setter's routes, and goes only when that does.
     reports_fixed = reports.all_changes(before.reports, (key, old_row, new_row) => {
       key.0 == tx.user_id and match new_row {

@@ -152,6 +152,14 @@ test "a route keeps to its week's rules of setting" {
   expect refusal("ann", state => save(edit state, "ann", "1", entry)) == rule
 }
 
+test "a route is entered under a name that's fit to show" {
+  rule = "a route is entered under a name that's fit to show"
+  var entry = an_entry()
+  entry.route.name = each(" ", "Sec\nond")
+  expect refusal("bo", state => save(edit state, "bo", "1", entry)) == rule
+  expect refusal("ann", state => save(edit state, "ann", "1", entry)) == rule
+}
+
 test "a report is its setter's, and never changes" {
   rule = "a report is its setter's, and never changes"
   expect refusal("ann", state => finish_outing(edit state)) is none
