@@ -3,7 +3,7 @@ import error
 import json { Json }
 import settings
 import time { Date }
-import server/http { Request, Response, SignedIn }
+import server/http { Later, Request, Response, SignedIn }
 import server/private_rows { Private }
 import server/saved_state { Tx }
 import server/verbs { Verbs }
@@ -65,9 +65,21 @@ spec fn shows_entry(view: EntryView, entry_id: Str, entry: Entry) -> Bool {
 }
 
 // Saves the caller's route for the coming night, in place of any that they've already left for it.
-fn enter(caller: SignedIn<Text>, request: Request, new: NewRoute) -> Response {
+fn enter(
+  caller: SignedIn<Text>,
+  request: Request,
+  raw: Later<json.Doc>,
+  body: Later<NewRoute>,
+) -> Response {
+  // A bad name is refused first, even if the week, a hold or the line can't be read.
+  new = body.read() catch unreadable {
+    if name_in(raw) is some(name) { check_name(name) }
+    fail unreadable
+  }
+
   gap = settings.Given<NightGap>.get()
   database.write(request, caller, (state, tx) => {
+    check_name(new.name)
     viewer = access.writer_for(tx)
     week = cliff.week_at(tx.now)
     if new.week != week {
@@ -92,6 +104,22 @@ fn enter(caller: SignedIn<Text>, request: Request, new: NewRoute) -> Response {
     state.entries.put(viewer.key(id), Private(tx.user_id, entry))
     http.json_of(200, view_of(id, entry))
   })
+}
+
+fn name_in(body: Later<json.Doc>) -> RouteName? {
+  doc = body.read() catch _ { return none }
+  RouteName.of(try doc.at("name").as_text())
+}
+
+fn check_name(name: RouteName) {
+  match route.name_flaw(name) {
+    some(:unprintable) => fail error.bad_request(
+      "the name has a control character, line break or direction control",
+      code: "bad_name",
+    )
+    some(:blank) => fail error.bad_request("the name is blank", code: "bad_name")
+    none => {}
+  }
 }
 
 fn entry_for_night(state: State, viewer: Viewer, nightfall: Moment) -> (Text, Entry)? {

@@ -34,6 +34,11 @@ test "a route that was saved under a blank or unprintable name keeps it" with sc
     expect bo.get("{climbed}/report").body == old_report
     expect bo.get("/weeks/current/standings").json_at("standings") == standings
 
+    // He can't enter that name again.
+    again =
+      bo.put("/routes/tonight", bo.get("/weeks/current/sample").body.replace("The ladder", " "))
+    expect again.text_at("error") == "bad_name" and bo.get("/routes").body == old_routes
+
     wait(11 * hour)
     expect becomes_true(15m, () => bo.get(waiting).text_at("status") == "climbed")
     kill()
