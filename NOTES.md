@@ -11,6 +11,9 @@ There are none.
 5. Nobody places more rungs or holds than the week allows, or puts one in weak rock.
 6. The route that I left at nightfall is the one that's climbed, and its report is never lost or changed.
 7. No rival can see or change my routes.
+8. No route that I enter from now on can put a blank name, a line break or a control character in the standings.
+9. A refused entry changes nothing, so the route that I'd left for tonight is still the one that's climbed.
+10. Everything that was saved before can still be read, unchanged.
 
 ## Other rules
 - Weeks begin on Monday at midnight UTC. A week isn't shown before it begins, and only the current one takes routes. A route that's entered on Sunday is climbed as the week ends, and counts for it.
@@ -23,7 +26,9 @@ There are none.
 - A report keeps the points that it was given, even if a later release changes the scoring.
 - A route is climbed once. A setter who enters nothing for a night gets no report for it.
 - A night that the server misses is made up when it next starts.
-- A route's name has 1 to 80 characters. Its line has at least one hold, names none twice, and leaves out the start and the finish.
+- A bad name is refused before anything else that's wrong in a JSON body, even a date that can't be read or a hold that's off the face. One that's blank and also has a control character, such as a lone tab, gets the message about control characters.
+- A route that was saved under a name that's now refused keeps it. It's still climbed if it was waiting, and can stand in the standings under that name. To replace it takes a name that's allowed.
+- A route's line has at least one hold, names none twice, and leaves out the start and the finish.
 - A hold is in weak rock if its center is inside a patch or on its rim.
 - Both of a climber's feet stay at least 50 cm below both hands, and a left limb crosses at most 30 cm past the right one. She may move down or sideways. She can't jump, or stand on bare rock.
 - Only hands keep to a line, in any order. A hold that she only stood on counts as skipped. A shortcut is reported even if it wasn't easier than the line, and only for an ascent.

@@ -49,6 +49,12 @@ A list takes `?limit=` and `?from=`, which is the last page's `next`. With a `fr
 | Strain to stand on | 0 | 1 | 2 | 5 | 4 | 3 | 4 |
 | Wide enough for both hands or both feet | yes | yes | yes | no | yes | no | no |
 
+**Names.** Every rival may be sent your route's name. It has 1 to 80 characters, or else it gets 400 `bad_request`. Before the week, the holds or the line are looked at, it gets 400 `bad_name` in either of these cases, and the message says which:
+- It has a control character (U+0000 to U+001F, U+007F to U+009F), a line or paragraph separator (U+2028, U+2029), or a direction control (U+202A to U+202E, U+2066 to U+2069).
+- It's blank: each of its characters is Unicode white space, U+200B to U+200F, U+2060 or U+FEFF.
+
+Any other name is kept exactly as it was sent, in any script, with its emoji and its outer spaces. Some of those will look blank or odd in some fonts. A route that an earlier release saved keeps its name, whatever that is.
+
 **Climbing.** A climber's `reach` limits how far a hand can be from a foot, her `span` one hand from the other, and her `stride` her feet. A move's strain comes from the holds that carry her and the one she catches, the slope, and how stretched, bunched up or off balance she is. It can't be more than her `strength`. A fifth of it adds to her fatigue, which can't pass her `stamina`. She rests, and loses all of that, when both feet are on wide holds and a hand is on a rung, or on a jug that isn't on an overhang. She has finished when both hands are on the finish.
 
 **Strain.** A move's strain is the sum of these. Each division and each distance is rounded down.
@@ -74,6 +80,7 @@ The numbers in brackets are those of the rules in NOTES.md.
 
 **Proved about setting**
 - A route passes the check just when it keeps to the kit, stays off weak rock, keeps its spacing and has a valid line. No request or job can save one that hasn't passed. [5]
+- No request or job can add a route, or change its name, holds or line, unless its name passes the check. A name that passes has no control character or line break, and isn't all white space. The rest of the rule for names is only tested. [8]
 - Once a week's face is saved, that's the one that the store gives out, and no handler can invent its own.
 
 **Proved of every request and job**
@@ -95,6 +102,8 @@ The proofs about saved data take the store's library on trust. They cover each c
 - That the formula for strain is the one above, that she fits the start, the holds on either side of a shortcut, a new report's points, and the ranks, order and setters' names in the standings.
 - That the handlers send what the proved functions make, and that the pictures show it. A client with none of the server's code replays each climb, works out each strain, the report and the picture's marks from the moves, and compares them. Five nights of standings are compared with a plain list.
 - That sign-in keeps setters apart, and that the list of routes, the standings and the writes tell a rival nothing more. Nothing checks how long a reply takes. [7]
+- That a name with a direction control, or one that's blank but for its direction marks, is refused, and that an allowed name is accepted and kept as it was sent. The check is compared with Unicode's tables for every character. [8]
+- That a refused entry leaves tonight's route as it was, and that data from before names were checked opens unchanged and is climbed. [9, 10]
 - That an allowed route is accepted over HTTP, that the samples for 2027 can be climbed, that no route is climbed before its nightfall, and that every entered route gets its report despite crashes and a failing disk. [6]
 
 A route takes about 0.1 s to climb. The slowest that was found, with the whole kit in one cluster, takes under 3 s and 20 MB.
