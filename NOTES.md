@@ -14,6 +14,9 @@ There are none.
 8. No route that I enter from now on can put a blank name, a line break or a control character in the standings.
 9. A refused entry changes nothing, so the route that I'd left for tonight is still the one that's climbed.
 10. Everything that was saved before can still be read, unchanged.
+11. A forerun keeps to my line and to every rule of climbing, and can always be replayed on the holds that it was made on, whatever I enter later.
+12. Nobody gets more than three foreruns for a night, however the requests arrive.
+13. A forerun changes no route, report or standing, and no rival can see it.
 
 ## Other rules
 - Weeks begin on Monday at midnight UTC. A week isn't shown before it begins, and only the current one takes routes. A route that's entered on Sunday is climbed as the week ends, and counts for it.
@@ -31,9 +34,13 @@ There are none.
 - A route's line has at least one hold, names none twice, and leaves out the start and the finish.
 - A hold is in weak rock if its center is inside a patch or on its rim.
 - Both of a climber's feet stay at least 50 cm below both hands, and a left limb crosses at most 30 cm past the right one. She may move down or sideways. She can't jump, or stand on bare rock.
-- Only hands keep to a line, in any order. A hold that she only stood on counts as skipped. A shortcut is reported even if it wasn't easier than the line, and only for an ascent.
-- A climber who can't finish goes as high as her two hands can get. That can be replayed too, but it has no grade.
+- For shortcuts and points, only her hands count, and they may take the line's holds in any order. A hold that she only stood on counts as skipped. A shortcut is reported even if it wasn't easier than the line, and only for an ascent.
+- One of the night's climbers who can't finish goes as high as her two hands can get. That can be replayed too, but it has no grade.
+- A climber who keeps to the line, for a forerun or for a report's `line_grade`, takes its holds in turn with her hands, and never moves a hand back. She goes as far along it as her leading hand can get, even where it leads down.
+- A forerun that doesn't finish counts as one of the three, and so does a repeat. A refusal doesn't. Replacing the route gives none back, and unused ones don't carry over.
+- A forerun is made on the route as it was when it was asked for, and keeps that name, those holds and that line, even if the route is replaced while she climbs. If night falls while she climbs, it gets `too_late`.
+- A report that was saved before there were foreruns has no `line_grade` or `line_strain`. A route that was waiting then can be forerun, and its report has them.
 - Setters with equal points share a rank, and the earlier night is listed first. Of one setter's equal routes, the earlier stands.
 - Setters don't see each other's routes, even after the week has ended. They see only the standings.
 - Anyone may join, with no invitation, and nothing keeps a person to one account. Two setters' names may look alike, as "ann" does with a Cyrillic "а".
-- Deleting an account deletes its routes, reports and standings, including those of past weeks.
+- Deleting an account deletes its routes, foreruns, reports and standings, including those of past weeks.
