@@ -3,18 +3,52 @@
 // She explores stances, cheapest first. It isn't enough to visit each once, since a dearer way to a
 // stance may pass a rest and leave her fresh enough to finish. So she goes on from a stance again
 // whenever she reaches it less tired than before.
+import ./line { Line }
 import ./moves { Climber, Limb, Move }
 import ./replay { Wall }
 import ./rock { Stance }
 
-// Returns her way to the finish, or else to the highest stance that she can reach. Of all the ways
-// there, it has the easiest hardest move, and of those, the least strain in total.
-pub fn easiest_way(wall: Wall, climber: Climber) -> List<Move> {
+// Returns her way to the finish, or else to the highest stance that she can reach.
+pub fn easiest_way(wall: Wall, climber: Climber) -> List<Move> { way_on(wall, :free, climber) }
+
+// Returns her way as far along the line as she can get, while she keeps to it.
+pub fn easiest_way_along(wall: Wall, line: Line, climber: Climber) -> List<Move> {
+  way_on(wall, :along(line), climber)
+}
+
+// Of all the ways that go furthest, this has the easiest hardest move, and of those, the least
+// strain in total.
+fn way_on(wall: Wall, course: Course, climber: Climber) -> List<Move> {
   // One pass can't find both. It would keep a long way around for being easier than a direct one,
   // even when a later move is harder than either.
-  scouted = explore(wall, climber, :hardest_move, goal: 2 * wall.face.finish.y)
+  scouted = explore(wall, course, climber, :hardest_move, goal: course.end(wall))
   sparing = Climber { ..climber, strength: scouted.cost }
-  explore(wall, sparing, :total_strain, goal: scouted.height).moves
+  explore(wall, course, sparing, :total_strain, goal: scouted.progress).moves
+}
+
+// Which moves she'll consider, and what counts as getting further.
+type Course = free | along(Line)
+
+fn Course.allows(self, before: Stance, move: Move) -> Bool {
+  match self {
+    :free => true
+    :along(line) => line.allows(before, move)
+  }
+}
+
+// The finish is the highest hold, so her hands are highest just when both are on it.
+fn Course.progress(self, stance: Stance) -> Int {
+  match self {
+    :free => stance.left_hand.y + stance.right_hand.y
+    :along(line) => line.progress(stance)
+  }
+}
+
+fn Course.end(self, wall: Wall) -> Int {
+  match self {
+    :free => 2 * wall.face.finish.y
+    :along(line) => line.end()
+  }
 }
 
 // What a pass keeps as low as it can.
@@ -26,9 +60,6 @@ fn Measure.add(self, cost: Size, strain: Size) -> Size {
     :total_strain => cost + strain
   }
 }
-
-// The finish is the highest hold, so this is greatest just when both hands are on it.
-fn height_of(stance: Stance) -> Int { stance.left_hand.y + stance.right_hand.y }
 
 // A stance, as each limb's position in the wall's list of holds, in the order of `Limb.all`.
 type Places = [u8; 4]
@@ -69,12 +100,12 @@ fn Frontier.has_been_fresher(self, arrival: Arrival) -> Bool {
   @freshest.get(arrival.places) is some(fatigue) and fatigue <= arrival.fatigue
 }
 
-type Way { moves: List<Move>, height: Int, cost: Size }
+type Way { moves: List<Move>, progress: Int, cost: Size }
 
-// Returns the cheapest way to a stance at the height `goal`, or else to the highest there is.
-fn explore(wall: Wall, climber: Climber, measure: Measure, goal: Int) -> Way {
-  var frontier = Frontier {}, trail = List<Arrival>(), highest: Size = 0
-  var height = Int.min_value()
+// Returns the cheapest way to a stance that's as far as `goal`, or else to the furthest there is.
+fn explore(wall: Wall, course: Course, climber: Climber, measure: Measure, goal: Int) -> Way {
+  var frontier = Frontier {}, trail = List<Arrival>(), furthest: Size = 0
+  var progress = Int.min_value()
   frontier.add(Arrival {
     places: places_of(wall, wall.face.start),
     cost: 0,
@@ -82,15 +113,17 @@ fn explore(wall: Wall, climber: Climber, measure: Measure, goal: Int) -> Way {
     from: none,
   })
 
-  while height < goal {
+  while progress < goal {
     arrival = frontier.next() else break
     (at, stance) = (trail.size, stance_at(wall, arrival.places))
     trail.push(arrival)
-    if height_of(stance) > height { (highest, height) = (at, height_of(stance)) }
+    if course.progress(stance) > progress { (furthest, progress) = (at, course.progress(stance)) }
 
     for limb in Limb.all {
       for place, to in wall.holds {
-        step = climber.try_move(wall.face, stance, arrival.fatigue, Move { limb, to }) else continue
+        move = Move { limb, to }
+        step = climber.try_move(wall.face, stance, arrival.fatigue, move) else continue
+        if not course.allows(stance, move) { continue }
         var places = arrival.places
         places[Int(limb)] = u8(place)
         cost = measure.add(arrival.cost, step.strain)
@@ -99,7 +132,7 @@ fn explore(wall: Wall, climber: Climber, measure: Measure, goal: Int) -> Way {
     }
   }
 
-  Way { moves: moves_to(wall, trail, highest), height, cost: trail[highest].cost }
+  Way { moves: moves_to(wall, trail, furthest), progress, cost: trail[furthest].cost }
 }
 
 fn moves_to(wall: Wall, trail: [Arrival], end: Size) -> List<Move> {

@@ -3,6 +3,8 @@ import ./cliff
 import ./fixtures { bare_face, jug, whole_kit_route }
 import ./moves { Step, climbers }
 import ./rock { Band, Face, Hold, Kind, Slope }
+import ./route { Spot }
+import ./sample
 
 fn steps_up(wall: Wall, climber: Climber) -> List<Step> {
   replay.replay(wall, climber, easiest_way(wall, climber)) else panic("her way can be replayed")
@@ -49,8 +51,14 @@ test "she goes out of her way to rest when she couldn't finish otherwise" {
 }
 
 // A slow and plain search, which shares only the rules for a single move. It returns the greatest
-// height that she can reach without a move harder than `limit`, and the least total strain to it.
-fn plain_search(wall: Wall, climber: Climber, limit: Int) -> (Int, Int) {
+// progress that she can make without a move harder than `limit`, and the least total strain to it.
+fn plain_search(
+  wall: Wall,
+  climber: Climber,
+  limit: Int,
+  allows: fn(Stance, Step) -> Bool,
+  progress: fn(Stance) -> Int,
+) -> (Int, Int) {
   var totals = Map<(Stance, Int), Int>(), changed = Deque<(Stance, Int)>()
   totals[(wall.face.start, 0)] = 0
   changed.push_back((wall.face.start, 0))
@@ -59,6 +67,7 @@ fn plain_search(wall: Wall, climber: Climber, limit: Int) -> (Int, Int) {
     for limb in Limb.all {
       for to in wall.holds {
         step = climber.try_move(wall.face, stance, fatigue, Move { limb, to }) else continue
+        if not allows(stance, step) { continue }
         state = (step.stance, Int(step.fatigue))
         total = so_far + step.strain
         if step.strain > limit or (totals.get(state) is some(known) and known <= total) { continue }
@@ -68,8 +77,8 @@ fn plain_search(wall: Wall, climber: Climber, limit: Int) -> (Int, Int) {
     }
   }
 
-  ends = totals.map(((stance, _), total) => (stance.left_hand.y + stance.right_hand.y, total))
-  ends.min_by(((height, total)) => (-height, total)) else panic("she can stay at the start")
+  ends = totals.map(((stance, _), total) => (progress(stance), total))
+  ends.min_by(((far, total)) => (-far, total)) else panic("she can stay at the start")
 }
 
 // A short face with a few holds of any kind, scattered near the line from its start to its finish.
@@ -85,15 +94,36 @@ fn scattered_wall(edit rng: random.Rng) -> Wall {
   Wall { face, holds }
 }
 
-fn expect_no_better_way(wall: Wall, climber: Climber) {
-  steps = steps_up(wall, climber)
-  end = steps.last()?.stance else wall.face.start
-  height = end.left_hand.y + end.right_hand.y
-  hardest = steps.map(step => step.strain).max() else 0
+fn expect_best(
+  wall: Wall,
+  climber: Climber,
+  steps: [Step],
+  allows: fn(Stance, Step) -> Bool,
+  progress: fn(Stance) -> Int,
+) {
+  var end = wall.face.start
+  for step in steps {
+    expect allows(end, step)
+    end = step.stance
+  }
 
-  expect plain_search(wall, climber, climber.strength).0 == height
-  expect plain_search(wall, climber, hardest) == (height, steps.sum(step => step.strain))
-  if not steps.is_empty() { expect plain_search(wall, climber, hardest - 1).0 < height }
+  (far, total) = (progress(end), steps.sum(step => step.strain))
+  hardest = steps.map(step => step.strain).max() else 0
+  expect plain_search(wall, climber, climber.strength, allows, progress).0 == far
+  expect plain_search(wall, climber, hardest, allows, progress) == (far, total)
+  if not steps.is_empty() {
+    expect plain_search(wall, climber, hardest - 1, allows, progress).0 < far
+  }
+}
+
+fn expect_no_better_way(wall: Wall, climber: Climber) {
+  expect_best(
+    wall,
+    climber,
+    steps_up(wall, climber),
+    allows: (_, _) => true,
+    progress: stance => stance.left_hand.y + stance.right_hand.y,
+  )
 }
 
 test "no way is higher, easier or less work than the one she finds" (seed: u32) {
@@ -133,4 +163,92 @@ test "every climber finds the best way up a real face that tires the tallest" {
   if climber.name == "solveig" {
     expect steps_up(wall, climber) != steps_up(wall, Climber { ..climber, stamina: 999 })
   }
+}
+
+fn steps_along(wall: Wall, spots: [Spot], climber: Climber) -> List<Step> {
+  replay.replay(wall, climber, easiest_way_along(wall, Line(wall.face, spots), climber))
+    else panic("her way can be replayed")
+}
+
+// The heights of the holds that her hands take, in turn, each given once.
+fn heights_taken(steps: [Step]) -> List<Int> {
+  var heights = List<Int>()
+  for step in steps {
+    if step.move.limb.is_hand() { heights.push_unique(step.move.to.y) }
+  }
+
+  heights
+}
+
+test "keeping to the line, she takes hard holds that she could go around" {
+  (hard, easy) = (column(:edge, [170, 210, 250]), column(:jug, [40, 80, 170, 210, 250], x: 160))
+  steps = steps_along(Wall(bare_face(290), hard + easy), hard.map(it => Spot.of(it)), climbers[2])
+  expect heights_taken(steps) == [170, 210, 250, 290]
+  expect steps.all(step => not step.move.limb.is_hand() or step.move.to.x == 200)
+  expect steps.any(step => easy.has(step.move.to))
+}
+
+test "she follows a line that leads down, and stops where it leaves her reach" {
+  wall = Wall(bare_face(770), column(:jug, [40, 170, 210, 250, 500]))
+  spots = [210, 170, 500, 250].map(y => Spot { x: 200, y })
+  steps = steps_along(wall, spots, climbers[2])
+  expect heights_taken(steps) == [210, 170] and steps.last()?.move.to == jug(200, 170)
+}
+
+// The start, the line's holds and the finish.
+fn whole_line(face: Face, spots: [Spot]) -> List<Spot> {
+  [Spot.of(face.start.left_hand)] + spots + [Spot.of(face.finish)]
+}
+
+// The positions in `whole` of her trailing hand and her leading one.
+fn hands_on(whole: [Spot], stance: Stance) -> (Int, Int)? {
+  left = try whole.find(Spot.of(stance.left_hand))
+  right = try whole.find(Spot.of(stance.right_hand))
+  (min(left, right), max(left, right))
+}
+
+fn plain_keeps_to(whole: [Spot], before: Stance, step: Step) -> Bool {
+  if step.move.limb is :left_foot | :right_foot { return true }
+  (_, lead) = hands_on(whole, before) else return false
+  left = whole.find(Spot.of(moves.hold_of(before, step.move.limb))) else return false
+  whole[left + 1..min(lead + 2, whole.size)].has(Spot.of(step.move.to))
+}
+
+fn plain_progress(whole: [Spot], stance: Stance) -> Int {
+  (trailing, lead) = hands_on(whole, stance) else panic("her hands are on the line")
+  if trailing == whole.size - 1 { lead + 1 } else { lead }
+}
+
+fn expect_no_better_way_along(wall: Wall, spots: [Spot], climber: Climber) {
+  (steps, whole) = (steps_along(wall, spots, climber), whole_line(wall.face, spots))
+  expect_best(
+    wall,
+    climber,
+    steps,
+    allows: (before, step) => plain_keeps_to(whole, before, step),
+    progress: stance => plain_progress(whole, stance),
+  )
+}
+
+test "no way along a line is further, easier or less work than the one she finds" (seed: u32) {
+  set_time_limit(120s)
+  var rng = random.new(seed)
+  wall = scattered_wall(edit rng)
+  climber = Climber { ..climbers[rng.below(climbers.size)], stamina: rng.between(6, 60) }
+
+  // The line mostly leads up, but may double back.
+  handholds = wall.holds[wall.face.holds().size..].filter(it => it.kind.takes_hands and it.y >= 100)
+  var spots = handholds.sorted_by(it => it.y).map(it => Spot.of(it))
+  if rng.below(3) == 0 { rng.shuffle(edit spots) }
+  if spots.size > 1 and rng.below(2) == 0 { _ = spots.remove(rng.below(spots.size)) }
+  expect_no_better_way_along(wall, spots, climber)
+}
+
+test "she finds the best way along a line on a week's real face, with its whole kit" {
+  set_time_limit(5m)
+  seed = each(0..10)
+  var rng = random.new(seed)
+  brief = cliff.invent_brief(cliff.week_at(Moment.epoch() + 168h * rng.below(5000)))
+  wall = Wall(brief.face, whole_kit_route(brief, edit rng).holds)
+  expect_no_better_way_along(wall, sample.ladder(brief).line, climbers[seed % climbers.size])
 }
