@@ -55,6 +55,7 @@ pub data Ascent is Json {
   grade: Int,
   moves: Int,
   hardest_move: Move,
+  line_strain: Int?,
   line_taken: List<Spot>,
   shortcuts: List<Shortcut>,
 }
@@ -65,6 +66,7 @@ pub data Report is Json {
   route: Text,
   requested_grade: Int,
   grade: Int?,
+  line_grade: Int?,
   points: Int,
   ascents: List<Ascent>,
   retreats: List<Retreat>,
@@ -86,9 +88,26 @@ pub fn audit(setter: TestClient, path: Str, sent: Str) -> Audit {
   for replay in replays { follow(week.face, route, replay) }
 
   report = json.decode_strict<Report>(setter.get("{path}/report").body)
-  expect report == report_from(week, route, replays)
+  expect without_line(report) == report_from(week, route, replays)
+  expect_line_is_no_easier(report)
   expect setter.get(path).json_at("grade") == json.encode(report.grade)
   Audit { week, route, replays, report }
+}
+
+// The replays don't show how the climbers did when they kept to the line.
+fn without_line(report: Report) -> Report {
+  ascents = report.ascents.map(it => Ascent { ..it, line_strain: none })
+  Report { ..report, line_grade: none, ascents }
+}
+
+// A way along the line is one of the ways up, so nobody finds it easier than her own.
+fn expect_line_is_no_easier(report: Report) {
+  for ascent in report.ascents {
+    if ascent.line_strain is some(strain) { expect strain >= ascent.hardest_move.strain }
+  }
+
+  line_grades = report.ascents.filter_map(it => 1 + (try it.line_strain) / 5)
+  expect report.line_grade == line_grades.min()
 }
 
 pub fn Hold.spot(self) -> Spot { Spot { x: @x, y: @y } }
@@ -208,7 +227,7 @@ fn report_from(week: Week, route: Route, replays: [Replay]) -> Report {
   }
 
   requested_grade = week.requested_grade
-  Report { route: route.name, requested_grade, grade, points, ascents, retreats }
+  Report { route: route.name, requested_grade, grade, line_grade: none, points, ascents, retreats }
 }
 
 fn ascent_from(face: Face, line: [Spot], replay: Replay) -> Ascent {
@@ -238,6 +257,7 @@ fn ascent_from(face: Face, line: [Spot], replay: Replay) -> Ascent {
     grade: 1 + hardest_move.strain / 5,
     moves: replay.moves.size,
     hardest_move,
+    line_strain: none,
     line_taken,
     shortcuts: gaps.filter(it => not it.skipped.is_empty()),
   }

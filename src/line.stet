@@ -1,6 +1,6 @@
 // What it means to keep to the setter's line. The start, the line's holds and the finish are
 // numbered in that order, from 0.
-import ./moves { Move }
+import ./moves { Move, Step }
 import ./rock { Face, Hold, Stance }
 import ./route { Spot }
 
@@ -22,6 +22,17 @@ fn Line.lead(self, stance: Stance) -> Int {
 pub fn Line.allows(self, before: Stance, move: Move) -> Bool {
   not move.limb.is_hand()
     or @number_of(moves.hold_of(before, move.limb)) < @number_of(move.to) <= @lead(before) + 1
+}
+
+// Whether each of these steps, from `start` on, keeps to the line.
+pub fn Line.is_kept(self, start: Stance, steps: [Step]) -> Bool {
+  var before = start
+  for step in steps {
+    if not @allows(before, step.move) { return false }
+    before = step.stance
+  }
+
+  true
 }
 
 // How far she has got. Both hands on the finish is further than one.

@@ -44,6 +44,7 @@ test "a route that was saved under a blank or unprintable name keeps it" with sc
     kill()
     start([])
     expect bo.get("{waiting}/report").text_at("route") == " "
+    expect bo.get("{waiting}/report").int_at("line_grade") == 4
     expect bo.get("{climbed}/report").body == old_report
     expect bo.get("/weeks/current/standings").json_at("standings") == standings
   })

@@ -1,5 +1,6 @@
 // Sending every climber up a route, and grading it.
 import ./cliff { Brief, Grade }
+import ./line { Line }
 import ./moves { Climber, Step, climbers }
 import ./replay { Wall }
 import ./rock { Face, Stance }
@@ -8,9 +9,12 @@ import ./score
 import ./search
 import ./shortcuts { Shortcut }
 
-// One climber's try. It's an ascent if it ends at the finish, and otherwise it ends at her high
-// point. Her size is kept with it, so that it still makes sense if the climbers are ever changed.
-pub data Climb { climber: Climber, steps: List<Step>, ascent: Ascent? }
+// One climber's try. It's an ascent if it ends at the finish, and otherwise it ends as far as she
+// got. Her size is kept with it, so that it still makes sense if the climbers are ever changed.
+//
+// `line_strain` is that of her hardest move when she went up again and kept to the line. It's
+// `some(none)` if she didn't finish that way, and none if she wasn't sent up again.
+pub data Climb { climber: Climber, steps: List<Step>, ascent: Ascent?, line_strain: Size?? = none }
 
 pub fn Climb.stance_after(self, move_count: Size, start: Stance) -> Stance {
   if move_count == 0 { start } else { @steps[move_count - 1].stance }
@@ -20,8 +24,14 @@ pub fn Climb.stance_after(self, move_count: Size, start: Stance) -> Stance {
 pub data Ascent { grade: Grade, hardest: Size, line_taken: List<Spot>, shortcuts: List<Shortcut> }
 
 // A route that nobody gets up has no grade. The first release didn't save `points`, so read them
-// with `score.points_awarded`.
-pub data Report { grade: Grade?, climbs: List<Climb>, points: Size? = none }
+// with `score.points_awarded`. `line_grade` is `some(none)` if nobody finished the line, and none
+// in a report that's older than foreruns.
+pub data Report {
+  grade: Grade?,
+  climbs: List<Climb>,
+  points: Size? = none,
+  line_grade: Grade?? = none,
+}
 
 pub fn report_on(brief: Brief, route: Route) -> Report {
   claim result.climbs.size == climbers.size
@@ -42,7 +52,8 @@ pub fn report_on(brief: Brief, route: Route) -> Report {
 
   climbs = climbers.map(climber => send_up(brief.face, route, climber))
   grade = climbs.filter_map(climb => climb.ascent?.grade).min()
-  unscored = Report { grade, climbs }
+  line_strain = climbs.filter_map(climb => try climb.line_strain).min()
+  unscored = Report { grade, climbs, line_grade: some(line_strain.map(it => grade_of(it))) }
   Report { ..unscored, points: score.points_for(brief.requested_grade, route.line, unscored) }
 }
 
@@ -93,8 +104,28 @@ fn send_up(face: Face, route: Route, climber: Climber) -> Climb {
   wall = Wall(face, route.holds)
   steps = replay.replay(wall, climber, search.easiest_way(wall, climber))
     else panic("the search makes only moves that she can")
+  line_strain = send_along_line(face, route, climber).ascent_strain()
+  Climb {
+    climber,
+    ascent: ascent_of(face, route.line, steps),
+    steps,
+    line_strain: some(line_strain),
+  }
+}
+
+// She keeps to the route's line, and goes as far along it as she can.
+pub fn send_along_line(face: Face, route: Route, climber: Climber) -> Climb {
+  (wall, line) = (Wall(face, route.holds), Line(face, route.line))
+  steps = replay.replay(wall, climber, search.easiest_way_along(wall, line, climber))
+    else panic("the search makes only moves that she can")
+  if not line.is_kept(face.start, steps) { panic("the search keeps to the line") }
   Climb { climber, ascent: ascent_of(face, route.line, steps), steps }
 }
+
+// The strain of her hardest move, if she finished.
+fn Climb.ascent_strain(self) -> Size? { @steps[try @ascent?.hardest].strain }
+
+fn grade_of(strain: Size) -> Grade { 1 + strain / 5 }
 
 fn ascent_of(face: Face, line: [Spot], steps: [Step]) -> Ascent? {
   claim (result is not none) == ends_at_finish(face, steps)
@@ -106,7 +137,7 @@ fn ascent_of(face: Face, line: [Spot], steps: [Step]) -> Ascent? {
   hardest = steps.find_max_by(step => step.strain) else panic("there's a last step")
   line_taken = shortcuts.line_taken(face, steps)
   Ascent {
-    grade: 1 + steps[hardest].strain / 5,
+    grade: grade_of(steps[hardest].strain),
     hardest,
     shortcuts: shortcuts.shortcuts(face, line, line_taken),
     line_taken,

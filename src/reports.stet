@@ -57,10 +57,12 @@ pub fn find_climbed(state: State, viewer: Viewer, id: Str) -> Climbed {
   Climbed { brief: state.brief(entry.week), route: entry.route, report }
 }
 
+// A report that's older than foreruns is sent without `line_grade` and `line_strain`.
 data ReportView {
   route: Text,
   requested_grade: Grade,
   grade: Grade?,
+  line_grade: Grade??,
   points: Int,
   ascents: List<AscentView>,
   retreats: List<RetreatView>,
@@ -73,6 +75,7 @@ data AscentView {
   grade: Grade,
   moves: Int,
   hardest_move: MoveView,
+  line_strain: Size??,
   line_taken: List<Spot>,
   shortcuts: List<Shortcut>,
 }
@@ -102,6 +105,7 @@ data ReplayView is Json {
 fn Climbed.report_view(self) -> ReportView {
   claim result.route == @route.name and result.grade == @report.grade
   claim result.requested_grade == @brief.requested_grade
+  claim result.line_grade == @report.line_grade
   claim result.points == score.points_awarded(@brief.requested_grade, @route.line, @report)
 
   // Each climb is listed once, as an ascent or as a retreat.
@@ -113,6 +117,7 @@ fn Climbed.report_view(self) -> ReportView {
     route: @route.name,
     requested_grade: @brief.requested_grade,
     grade: @report.grade,
+    line_grade: @report.line_grade,
     points: score.points_awarded(@brief.requested_grade, @route.line, @report),
     ascents: @report.climbs.filter(it => it.ascent is not none).map(it => ascent_view(it, start)),
     retreats: @report.climbs.filter(it => it.ascent is none).map(it => retreat_view(it, start)),
@@ -126,6 +131,7 @@ fn ascent_view(climb: Climb, start: Stance) -> AscentView {
     grade: ascent.grade,
     moves: climb.steps.size,
     hardest_move: move_view(climb, start, ascent.hardest),
+    line_strain: climb.line_strain,
     line_taken: ascent.line_taken,
     shortcuts: ascent.shortcuts,
   }
@@ -175,12 +181,14 @@ spec fn shows_ascents(views: [AscentView], climbs: [Climb], start: Stance) -> Bo
 }
 
 spec fn shows_ascent(view: AscentView, climb: Climb, start: Stance) -> Bool {
-  AscentView { climber, grade, moves: count, hardest_move, line_taken, shortcuts } = view
+  AscentView { climber, grade, moves: count, hardest_move, line_strain, line_taken, shortcuts } =
+    view
   climb.ascent is some(ascent)
     and climber == climb.climber.name
     and grade == ascent.grade
     and count == climb.steps.size
     and shows_move(hardest_move, climb.steps, start, ascent.hardest)
+    and line_strain == climb.line_strain
     and line_taken == ascent.line_taken
     and shortcuts == ascent.shortcuts
 }
