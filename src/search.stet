@@ -16,6 +16,11 @@ pub fn easiest_way_along(wall: Wall, line: Line, climber: Climber) -> List<Move>
   way_on(wall, :along(line), climber)
 }
 
+// Whether any way along the line makes this much progress.
+pub fn can_get_to(wall: Wall, line: Line, climber: Climber, goal: Int) -> Bool {
+  explore(wall, :along(line), climber, :hardest_move, goal).progress >= goal
+}
+
 // Of all the ways that go furthest, this has the easiest hardest move, and of those, the least
 // strain in total.
 fn way_on(wall: Wall, course: Course, climber: Climber) -> List<Move> {

@@ -1,0 +1,46 @@
+// Having one climber try a route for its setter, while she keeps to the line.
+import ./line { Line }
+import ./moves { Climber, Step }
+import ./replay { Wall }
+import ./report { Climb }
+import ./rock { Face }
+import ./route { Route, Spot }
+import ./search
+import ./shortcuts
+
+// The route is kept with her climb, since the setter may replace it afterward. `stop` is none if
+// she finished.
+pub data Forerun { route: Route, climb: Climb, stop: Stop? }
+
+// `next_hold` is the first hold of the line that she didn't take, or else the finish.
+pub data Stop { next_hold: Spot, cause: Cause }
+
+pub type Cause = stamina | strength | reach
+
+pub fn forerun_of(face: Face, route: Route, climber: Climber) -> Forerun {
+  climb = report.send_along_line(face, route, climber)
+  if climb.ascent is not none { return Forerun { route, climb, stop: none } }
+
+  stop = Stop {
+    next_hold: next_hold(face, route.line, climb.steps),
+    cause: cause(face, route, climb),
+  }
+
+  Forerun { route, climb, stop }
+}
+
+fn next_hold(face: Face, spots: [Spot], steps: [Step]) -> Spot {
+  taken = shortcuts.line_taken(face, steps)
+  spots.first_where(spot => not taken.has(spot)) else Spot.of(face.finish)
+}
+
+// What she'd need more of to get further than she did.
+fn cause(face: Face, route: Route, climb: Climb) -> Cause {
+  (wall, line) = (Wall(face, route.holds), Line(face, route.line))
+  further = line.progress(climb.stance_after(climb.steps.size, face.start)) + 1
+  tireless = Climber { ..climb.climber, stamina: Int.max_value() }
+  if search.can_get_to(wall, line, tireless, further) { return :stamina }
+
+  mighty = Climber { ..tireless, strength: Int.max_value() }
+  if search.can_get_to(wall, line, mighty, further) { :strength } else { :reach }
+}
