@@ -8,6 +8,8 @@ import ./route { Route, Spot }
 import ./search
 import ./shortcuts
 
+pub const max_per_night = 3
+
 // The route is kept with her climb, since the setter may replace it afterward. `stop` is none if
 // she finished.
 pub data Forerun { route: Route, climb: Climb, stop: Stop? }

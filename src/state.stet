@@ -4,6 +4,7 @@ import server/private_rows { Private }
 import server/saved_state { Tx }
 import server/store
 import ./cliff { Brief, Grade }
+import ./forerun { Forerun }
 import ./report { Report }
 import ./route { Route }
 
@@ -59,6 +60,9 @@ pub type State {
 
   // These have every move of every climber, and are kept for good, so they're on disk.
   pub reports: store.Table<EntryKey, Private<Report>, store.OnDisk> = store.Table(),
+
+  // Each entry's, oldest first. An entry keeps its key when its route is replaced.
+  pub foreruns: store.Table<EntryKey, Private<List<Forerun>>, store.OnDisk> = store.Table(),
 }
 
 pub State is store.Tables
@@ -84,11 +88,12 @@ pub fn State.keep_brief(edit self, week: Date) -> Brief {
 // Deletes what a removed member has saved. The library calls it as that member.
 pub fn State.remove_member(edit self, edit tx: Tx, _member_id: Str) {
   // A new table won't compile until it's listed here.
-  State { briefs: _, entries: _, standings: _, reports: _ } = self
+  State { briefs: _, entries: _, standings: _, reports: _, foreruns: _ } = self
   if tx.members.get(tx.user_id) is not none { panic("a member's rows go after their account") }
   _ = @entries.remove_range(:under(tx.user_id))
   _ = @standings.remove_range(:under(tx.user_id))
   _ = @reports.remove_range(:under(tx.user_id))
+  _ = @foreruns.remove_range(:under(tx.user_id))
 }
 
 pub State is saved_state.Stored {
@@ -99,7 +104,7 @@ pub State is saved_state.Stored {
   // would be saved, and each is also proved of every change that the program can make.
   fn rules(before: State, after: State, edit tx: Tx) {
     // A new table won't compile until it's listed here.
-    State { briefs, entries, standings, reports } = after
+    State { briefs, entries, standings, reports, foreruns } = after
 
     briefs_fixed = briefs.all_old_rows(before.briefs, _ => false)
     kept_briefs_fixed = tx.keeps_rule("a week's brief never changes", briefs_fixed)
@@ -222,6 +227,37 @@ pub State is saved_state.Stored {
     kept_best = tx.keeps_rule("a standing is its setter's best report", earned and counted)
     proved require kept_best
 
+    // Foreruns are added one at a time to one of the setter's routes, and go only when that does.
+    foreruns_fixed = foreruns.all_changes(before.foreruns, (key, old_row, new_row) => {
+      reader = private_rows.read_as(key.0)
+      key.0 == tx.user_id and match new_row {
+        some(row) => entries.has(key) and adds_one(old_row?.read(reader), row.read(reader))
+        none => not entries.has(key)
+      }
+    })
+
+    kept_foreruns_fixed =
+      tx.keeps_rule("a forerun is its setter's, and never changes", foreruns_fixed)
+    proved require kept_foreruns_fixed
+
+    // A setter has one entry for a night. This has its own 3, so that a slip elsewhere is caught.
+    rationed = foreruns.all_changes(before.foreruns, (key, _, new_row) => {
+      reader = private_rows.read_as(key.0)
+      made = new_row?.read(reader) else return true
+      made.size <= 3 and entries.get(key)?.read(reader) is some(entry) and entry.can_change(tx.now)
+    })
+
+    kept_rationed = tx.keeps_rule("a night has three foreruns, all before nightfall", rationed)
+    proved require kept_rationed
+
+    adds_none = foreruns.all_changes(before.foreruns, (_, _, new_row) => new_row is none)
+    rest_unchanged = entries.all_changes(before.entries, (_, _, _) => false)
+      and reports.all_changes(before.reports, (_, _, _) => false)
+      and standings.all_changes(before.standings, (_, _, _) => false)
+    kept_apart =
+      tx.keeps_rule("a forerun changes no route, report or standing", adds_none or rest_unchanged)
+    proved require kept_apart
+
     // This would take seconds to check at a change, so it's only proved.
     if not tx.skips_proof {
       proved require reports_are_true(before, after)
@@ -273,6 +309,12 @@ fn goes_forward(before: Progress?, after: Progress?) -> Bool {
     (some(:climbing), some(:waiting)) => false
     else => true
   }
+}
+
+fn adds_one(before: [Forerun]?, after: [Forerun]?) -> Bool {
+  new = after else return false
+  was = before else return new.size == 1
+  new.size == was.size + 1 and new[..was.size] == was
 }
 
 fn is_for_tonight(entry: Entry, now: Moment) -> Bool {

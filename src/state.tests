@@ -3,6 +3,8 @@
 // refuses the edit, so that another can't cover for it.
 
 import server/members
+import ./moves { climbers }
+import ./report { Climb }
 import ./rock { Hold }
 import ./sample
 
@@ -11,7 +13,7 @@ const evening = Moment.epoch()
 const midnight = evening + 1h
 
 // Ann's route "1" is waiting for midnight. Her "out" is being climbed, and her "done" has been,
-// which gave it grade 5 and her 100 points.
+// which gave it grade 5 and her 100 points. Her "1" has had two foreruns.
 fn usual_state() -> State {
   var state = State {}
   _ = state.keep_brief(week)
@@ -20,6 +22,7 @@ fn usual_state() -> State {
   save(edit state, "ann", "done", entry_done(:climbed(5)))
   save_report(edit state, "ann", "done", 5)
   save_standing(edit state, "ann", 100, midnight - 48h)
+  save_foreruns(edit state, "ann", "1", [0, 1])
   state
 }
 
@@ -55,6 +58,19 @@ fn save_report(edit state: State, setter: Str, id: Str, grade: Grade, points: Si
 fn save_standing(edit state: State, setter: Str, points: Size, nightfall: Moment = midnight - 24h) {
   standing = Standing { setter_name: setter, route_name: "The ladder", nightfall, grade: 5, points }
   state.standings.put((setter, week), standing)
+}
+
+// `by` has the position of each forerun's climber.
+fn foreruns_by(by: [Int]) -> List<Forerun> {
+  by.map(at => Forerun {
+    route: an_entry().route,
+    climb: Climb { climber: climbers[at], steps: [], ascent: none },
+    stop: none,
+  })
+}
+
+fn save_foreruns(edit state: State, setter: Str, id: Str, by: [Int]) {
+  state.foreruns.put((setter, id), Private(setter, foreruns_by(by)))
 }
 
 // Marks Ann's route "out" as climbed at grade 5, and saves its report.
@@ -224,16 +240,59 @@ test "a standing is its setter's best report" {
   })
 }
 
+test "a forerun is its setter's, and never changes" {
+  rule = "a forerun is its setter's, and never changes"
+  expect refusal("ann", state => save_foreruns(edit state, "ann", "1", [0, 1, 2])) is none
+  expect refusal("bo", state => save_foreruns(edit state, "ann", "1", [0, 1, 2])) == rule
+  expect refusal("ann", state => save_foreruns(edit state, "ann", "2", [0])) == rule
+  expect refusal("ann", state => state.foreruns.remove(("ann", "1"))) == rule
+  for by in [[0], [0, 2], [1, 0, 2]] {
+    expect refusal("ann", state => save_foreruns(edit state, "ann", "1", by)) == rule
+  }
+
+  given_away = Private("bo", foreruns_by([0, 1, 2]))
+  expect refusal("ann", state => state.foreruns.put(("ann", "1"), given_away)) == rule
+}
+
+test "a night has three foreruns, all before nightfall" {
+  rule = "a night has three foreruns, all before nightfall"
+  expect refusal("ann", state => save_foreruns(edit state, "ann", "1", [0, 1, 2]), now: midnight)
+    == rule
+
+  // The clock has been set back to before the climbers went out.
+  expect refusal("ann", state => save_foreruns(edit state, "ann", "out", [0]), now: evening - 72h)
+    == rule
+
+  var before = usual_state(), tx = saved_state.fake_tx("ann", evening)
+  save_foreruns(edit before, "ann", "1", [0, 1, 2])
+  var after = copy before
+  save_foreruns(edit after, "ann", "1", [0, 1, 2, 3])
+  saved_state.run_rules(before, after, edit tx)
+  expect tx.broken_rule?.text() == rule
+}
+
+test "a forerun changes no route, report or standing" {
+  var renamed = an_entry()
+  renamed.route.name = "Arete"
+  is_renamed = each(true, false)
+  expect "a forerun changes no route, report or standing" == refusal("ann", state => {
+    save_foreruns(edit state, "ann", "1", [0, 1, 2])
+    if is_renamed { save(edit state, "ann", "1", renamed) } else { finish_outing(edit state) }
+  })
+}
+
 test "a removed member's routes are deleted, and nobody else's are" {
   var state = State {}, tx = saved_state.fake_tx("ann", Moment.epoch())
   for setter in ["ann", "bo"] {
     save(edit state, setter, "1", an_entry())
     save_report(edit state, setter, "1", 5)
     save_standing(edit state, setter, 100)
+    save_foreruns(edit state, setter, "1", [0])
   }
 
   state.remove_member(edit tx, "ann")
   expect state.entries.size() == 1 and state.entries.has(("bo", "1"))
   expect state.reports.size() == 1 and state.reports.has(("bo", "1"))
+  expect state.foreruns.size() == 1 and state.foreruns.has(("bo", "1"))
   expect state.standings.size() == 1 and state.standings.has(("bo", week))
 }
