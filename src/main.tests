@@ -12,21 +12,9 @@ import server/scenarios {
 import server/two_worlds
 import ./client { Audit }
 import ./client_svg
-import ./fixtures
-
-fn with_server(scenario: fn()) { scenarios.run(main, scenario) }
-
-fn with_short_nights(scenario: fn()) {
-  scenarios.run(main, settings: ["NIGHT_SECONDS=60"], scenario)
-}
-
-fn sign_up(name: Str) -> TestClient {
-  as_user(name).with_login(anonymous().post("/join", "name={name}&password={name}+password", :form))
-}
-
-fn log_in(name: Str) -> TestClient {
-  as_user(name)
-    .with_login(anonymous().post("/login", "name={name}&password={name}+password", :form))
+import ./scenes {
+  enter_route, log_in, sample_named, sign_up, wait_for_report, whole_kit, with_server,
+  with_short_nights,
 }
 
 fn ladder_named(name: Str) -> Text {
@@ -127,11 +115,6 @@ test "a week's sample can be entered as it is" with scenarios {
 // Returns the path of the route.
 fn enter_ladder(setter: TestClient, name: Str = "Arete") -> Text {
   "/routes/{setter.put("/routes/tonight", ladder_named(name)).text_at("id")}"
-}
-
-fn wait_for_report(setter: TestClient, path: Str) -> Reply {
-  expect becomes_true(15m, () => setter.get(path).text_at("status") == "climbed")
-  setter.get("{path}/report")
 }
 
 test "overnight, the climbers go up a route and its setter gets their report" with scenarios {
@@ -238,14 +221,6 @@ test "each ascent that's sent can be replayed hold by hold" with scenarios {
   })
 }
 
-// The body of a request that enters a route with this week's whole kit.
-fn whole_kit(seed: Int) -> Text {
-  var rng = random.new(seed)
-  week = cliff.week_at(Clock.now())
-  route = fixtures.whole_kit_route(cliff.invent_brief(week), edit rng)
-  json.encode(entries.NewRoute { week, name: "Route {seed}", holds: route.holds, line: route.line })
-}
-
 // Enters a route, and checks all that's said about it once it has been climbed.
 fn enter_and_audit(setter: TestClient, route: Str) -> Audit {
   path = "/routes/{setter.put("/routes/tonight", route).text_at("id")}"
@@ -335,14 +310,6 @@ test "the standings rank each setter's best route of the week" with scenarios {
     expect rows_of(log_in("cy").get("/weeks/current/standings")).is_empty()
     expect log_in("cy").get("/weeks/2027-03-01/standings").body == standings.body
   })
-}
-
-fn sample_named(name: Str) -> client.Route {
-  client.Route { ..json.decode<client.Route>(anonymous().get("/weeks/current/sample").body), name }
-}
-
-fn enter_route(setter: TestClient, route: client.Route) -> Reply {
-  setter.put("/routes/tonight", json.encode(route))
 }
 
 const unprintable_message = "the name has a control character, line break or direction control"
