@@ -4,6 +4,7 @@
 import server/http
 import server/private_rows { Private, Reader }
 import server/saved_state { Operator, Tx }
+import ./forerun { Forerun }
 import ./report { Report }
 import ./state { Entry, EntryKey, State }
 
@@ -43,6 +44,11 @@ pub fn entry(state: State, viewer: Viewer, id: Str) -> Entry? {
 pub fn report(state: State, viewer: Viewer, id: Str) -> Report? {
   stored = try state.reports.get(viewer.key(id))
   stored.read(viewer.reader)
+}
+
+pub fn foreruns(state: State, viewer: Viewer, id: Str) -> List<Forerun> {
+  stored = state.foreruns.get(viewer.key(id)) else return []
+  stored.read(viewer.reader) else panic("a setter can read their own foreruns")
 }
 
 // The night's work may read any setter's entry. No handler has an Operator, so none can call this.

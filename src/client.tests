@@ -72,6 +72,21 @@ pub data Report is Json {
   retreats: List<Retreat>,
 }
 
+pub data Forerun is Json {
+  number: Int,
+  route: Text,
+  climber: Climber,
+  is_ascent: Bool,
+  start: Stance,
+  moves: List<Move>,
+  holds: List<Hold>,
+  line: List<Spot>,
+  grade: Int?,
+  hardest_move: Move?,
+  next_hold: Spot?,
+  stopped_by: Text?,
+}
+
 // All that a setter can find out about a route that has been climbed.
 pub data Audit { week: Week, route: Route, replays: List<Replay>, report: Report }
 
@@ -92,6 +107,33 @@ pub fn audit(setter: TestClient, path: Str, sent: Str) -> Audit {
   expect_line_is_no_easier(report)
   expect setter.get(path).json_at("grade") == json.encode(report.grade)
   Audit { week, route, replays, report }
+}
+
+// Replays a forerun on the route that was sent, and expects it to keep to that route's line, and to
+// say just what its moves show.
+pub fn audit_forerun(setter: TestClient, route: Route, body: Str) -> Forerun {
+  forerun = json.decode_strict<Forerun>(body)
+  replay = json.decode<Replay>(body)
+  face = json.decode<Week>(setter.get("/weeks/{route.week}").body).face
+  expect forerun.holds == route.holds and forerun.line == route.line
+  expect json.decode<List<Climber>>(setter.get("/climbers").json_at("climbers")).has(replay.climber)
+  follow(face, route, replay)
+
+  whole = [face.start.left_hand.spot()] + route.line + [face.finish.spot()]
+  var lead = 0
+  for move in replay.moves.filter(it => it.limb.ends_with("hand")) {
+    from = whole.find(move.from.spot()) else panic("her hands stay on the line")
+    to = whole.find(move.to.spot()) else panic("her hands stay on the line")
+    expect from < to <= lead + 1
+    lead = max(lead, to)
+  }
+
+  ascent = if replay.is_ascent { ascent_from(face, route.line, replay) } else { none }
+  expect forerun.grade == ascent?.grade and forerun.hardest_move == ascent?.hardest_move
+  expect forerun.next_hold
+    == if replay.is_ascent { none } else { whole[min(lead + 1, whole.size - 1)] }
+  expect (forerun.stopped_by is none) == replay.is_ascent
+  forerun
 }
 
 // The replays don't show how the climbers did when they kept to the line.

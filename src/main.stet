@@ -16,6 +16,7 @@ import ./access
 import ./accounts
 import ./cliff { NightGap }
 import ./entries
+import ./foreruns
 import ./nights
 import ./privacy
 import ./reports
@@ -35,6 +36,7 @@ claim never uses private_rows.read_as except [
 fn add_routes(edit router: http.Router<Text>) {
   accounts.add_routes(edit router)
   entries.add_routes(edit router)
+  foreruns.add_routes(edit router)
   reports.add_routes(edit router)
   weeks.add_routes(edit router)
   standings.add_routes(edit router)

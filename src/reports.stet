@@ -83,7 +83,7 @@ data AscentView {
 data RetreatView { climber: Text, moves: Int, high_point: Stance }
 
 // Moves are numbered from 1.
-data MoveView {
+pub data MoveView {
   number: Int,
   limb: Limb,
   from: Hold,
@@ -94,7 +94,7 @@ data MoveView {
   stance: Stance,
 }
 
-data ReplayView is Json {
+pub data ReplayView is Json {
   route: Text,
   climber: Climber,
   is_ascent: Bool,
@@ -156,9 +156,12 @@ fn Climbed.replay_view(self, name: Str) -> ReplayView? {
   }
 
   climb = try @report.climbs.first_where(it => it.climber.name == name)
-  start = @brief.face.start
+  replay_of(@route.name, climb, @brief.face.start)
+}
+
+pub fn replay_of(route_name: Str, climb: Climb, start: Stance) -> ReplayView {
   ReplayView {
-    route: @route.name,
+    route: route_name,
     climber: climb.climber,
     is_ascent: climb.ascent is not none,
     start,
@@ -166,7 +169,7 @@ fn Climbed.replay_view(self, name: Str) -> ReplayView? {
   }
 }
 
-fn move_view(climb: Climb, start: Stance, at: Size) -> MoveView {
+pub fn move_view(climb: Climb, start: Stance, at: Size) -> MoveView {
   Step { move, stance, strain, rests, fatigue } = climb.steps[at]
   from = moves.hold_of(climb.stance_after(at, start), move.limb)
   MoveView { number: at + 1, limb: move.limb, from, to: move.to, strain, rests, fatigue, stance }

@@ -1,0 +1,118 @@
+// The handlers with which a setter has a climber try tonight's route, and looks back at her tries.
+import error
+import format { Flat }
+import json { Json }
+import server/http { Request, Response, SignedIn }
+import server/private_rows { Private }
+import server/saved_state { Tx }
+import server/verbs { Verbs }
+import ./access { Viewer }
+import ./cliff { Grade }
+import ./forerun { Cause, Forerun, max_per_night }
+import ./moves { Climber, climbers }
+import ./reports { MoveView, ReplayView }
+import ./rock { Face, Hold, Stance }
+import ./route { Spot }
+import ./state { database, Entry, State }
+
+pub fn add_routes(edit router: http.Router<Text>) {
+  router.write("POST /routes/:id/foreruns", ask)
+  router.read("GET /routes/:id/foreruns", list)
+}
+
+data NewForerun is Json { climber: Text }
+
+// She climbs before the change that saves her forerun, since every other writer waits for that.
+fn ask(caller: SignedIn<Text>, request: Request, id: Str, new: NewForerun) -> Response {
+  climber = climbers.first_where(it => it.name == new.climber)
+    else fail error.bad_request("no climber has that name")
+
+  // A refusal waits for the change too, so that a repeat under an idempotency key gets its reply.
+  attempt = Attempt.made(send_up(caller, request, id, climber)) catch refusal { :refused(refusal) }
+  database.write(request, caller, (state, tx) => match attempt {
+    :made(made) => http.json_of(201, save(edit state, tx, id, made))
+    :refused(refusal) => fail refusal
+  })
+}
+
+type Attempt = made(Forerun) | refused(error.Error)
+
+fn send_up(caller: SignedIn<Text>, request: Request, id: Str, climber: Climber) -> Forerun {
+  found = read_so_far(caller, request, id)
+  found.check_open(Clock.now())
+  request.compute(() => forerun.forerun_of(found.face, found.entry.route, climber))
+}
+
+// Night may have fallen while she climbed, and other requests may have used the last forerun.
+fn save(edit state: State, tx: Tx, id: Str, made: Forerun) -> ForerunView {
+  viewer = access.writer_for(tx)
+  found = find_so_far(state, viewer, id)
+  found.check_open(tx.now)
+  state.foreruns.put(viewer.key(id), Private(tx.user_id, found.foreruns + [made]))
+  view_of(found.foreruns.size + 1, made, found.face.start)
+}
+
+fn list(caller: SignedIn<Text>, request: Request, id: Str) -> ForerunsView {
+  read_so_far(caller, request, id).view(Clock.now())
+}
+
+// An entry with the foreruns that it has had, and the face that it was set on.
+pub data SoFar { face: Face, entry: Entry, foreruns: List<Forerun> }
+
+fn read_so_far(caller: SignedIn<Text>, request: Request, id: Str) -> SoFar {
+  database.read(request, state => find_so_far(state, access.viewer_for(caller), id))
+}
+
+// Someone else's route gets 404, as if it didn't exist.
+pub fn find_so_far(state: State, viewer: Viewer, id: Str) -> SoFar {
+  entry = error.found(access.entry(state, viewer, id))
+  SoFar { face: state.brief(entry.week).face, entry, foreruns: access.foreruns(state, viewer, id) }
+}
+
+// Fails unless the setter may have another forerun.
+fn SoFar.check_open(self, now: Moment) {
+  if not @entry.can_change(now) { fail error.conflict("night has fallen", code: "too_late") }
+  if @left(now) <= 0 {
+    fail error.conflict("a night has {max_per_night} foreruns", code: "no_foreruns_left")
+  }
+}
+
+fn SoFar.left(self, now: Moment) -> Int {
+  if @entry.can_change(now) { max_per_night - @foreruns.size } else { 0 }
+}
+
+data ForerunsView is Json { foreruns: List<ForerunView>, left: Int }
+
+data ForerunView {
+  number: Int,
+  replay: Flat<ReplayView>,
+  holds: List<Hold>,
+  line: List<Spot>,
+  grade: Grade?,
+  hardest_move: MoveView?,
+  next_hold: Spot?,
+  stopped_by: Cause?,
+}
+
+ForerunView is Json { writes_null = true }
+
+fn SoFar.view(self, now: Moment) -> ForerunsView {
+  ForerunsView {
+    foreruns: List.filled_by(@foreruns.size, at => view_of(at + 1, @foreruns[at], @face.start)),
+    left: @left(now),
+  }
+}
+
+fn view_of(number: Int, made: Forerun, start: Stance) -> ForerunView {
+  Forerun { route, climb, stop } = made
+  ForerunView {
+    number,
+    replay: Flat(reports.replay_of(route.name, climb, start)),
+    holds: route.holds,
+    line: route.line,
+    grade: climb.ascent?.grade,
+    hardest_move: climb.ascent.map(it => reports.move_view(climb, start, it.hardest)),
+    next_hold: stop?.next_hold,
+    stopped_by: stop?.cause,
+  }
+}
