@@ -1,15 +1,21 @@
 // These tests run the real server, and check each forerun with a setter's own client.
+import tasks
 import time
-import server/scenarios { Reply, TestClient, move_clock }
+import server/scenarios { Reply, TestClient, anonymous, kill, move_clock, start }
 import ./client
-import ./scenes { enter_route, sample_named, sign_up, wait_for_report, with_server }
+import ./scenes {
+  enter_route, log_in, sample_named, sign_up, wait_for_report, whole_kit, with_server,
+}
 
 with scenarios
+
+// `move_clock` drops any fraction of a millisecond, which would leave the clock just short.
+fn set_clock(to: Moment) { move_clock(Duration.from_ms(to.ms() - Clock.now().ms())) }
 
 // Runs a scene in the week of 2027-01-04, an hour before a nightfall.
 fn with_sample(scenario: fn(TestClient, client.Route)) {
   with_server(() => {
-    move_clock((time.parse("2027-01-05T23:00:00Z") else panic("that's a time")) - Clock.now())
+    set_clock(time.parse("2027-01-05T23:00:00Z") else panic("that's a time"))
     scenario(sign_up("ann"), sample_named("The ladder"))
   })
 }
@@ -134,5 +140,174 @@ test "a forerun keeps the route that it was made on, when that's replaced" {
 
     _ = enter(ann, with_kinds(sample, _ => "edge"))
     expect listed(ann, path) == [first, second] and left(ann, path) == 1
+  })
+}
+
+fn refusal_of(reply: Reply) -> Text { "{reply.status()} {reply.text_at("error")}" }
+
+fn use_all(setter: TestClient, path: Str) {
+  for number in 1..=3 {
+    expect ask_for(setter, path, "greta").int_at("number") == number
+  }
+}
+
+test "a setter gets three foreruns for a night, and none back for a new route or a restart" {
+  with_sample((ann, sample) => {
+    path = enter(ann, sample)
+    expect refusal_of(ask_for(ann, path, "bob")) == "400 bad_request" and left(ann, path) == 3
+
+    (made, refused) = ask_at_once(ann, path, 10)
+    expect made.map(it => it.int_at("number")) == [1, 2, 3]
+    expect refused == List.filled(7, Text("409 no_foreruns_left"))
+    first_list = ann.get("{path}/foreruns").body
+    expect first_list == "\{\"foreruns\":[{made.map(it => it.body).join(",")}],\"left\":0}"
+
+    _ = enter(ann, with_kinds(sample, _ => "edge"))
+    kill()
+    start([])
+    expect ann.get("{path}/foreruns").body == first_list
+    expect refusal_of(ask_for(ann, path, "pia")) == "409 no_foreruns_left"
+
+    _ = next_morning(ann, path)
+    expect refusal_of(ask_for(ann, path, "pia")) == "409 too_late"
+    expect left(ann, enter(ann, sample)) == 3
+  })
+}
+
+// Returns the foreruns that were made, in the order of their numbers, and the refusals.
+fn ask_at_once(setter: TestClient, path: Str, count: Size) -> (List<Reply>, List<Text>) {
+  replies = tasks.map_index(count, _ => ask_for(setter, path, "noor"))
+  made = replies.filter(it => it.status() == 201).sorted_by(it => it.int_at("number"))
+  (made, replies.filter(it => it.status() != 201).map(it => refusal_of(it)))
+}
+
+// The sample's first holds, which are quick to climb.
+fn low_route(sample: client.Route, line_size: Size = 2) -> client.Route {
+  client.Route { ..sample, holds: sample.holds[..5], line: sample.line[..line_size] }
+}
+
+test "in whatever order requests and a new route arrive, three foreruns are made and kept" {
+  set_time_limit(5m)
+  with_sample((ann, sample) => {
+    (first, second) = (low_route(sample), low_route(with_kinds(sample, _ => "edge"), 3))
+    path = enter(ann, first)
+    ((made, refused), _) = simulate(only: [], () => {
+      tasks.all(() => ask_at_once(ann, path, 5), () => enter(ann, second))
+    })
+
+    expect made.map(it => it.int_at("number")) == [1, 2, 3]
+    expect refused == List.filled(2, Text("409 no_foreruns_left"))
+    expect listed(ann, path) == made.map(reply => {
+      route = if reply.int_at("line.size") == 2 { first } else { second }
+      client.audit_forerun(ann, route, reply.body)
+    })
+
+    expect json.decode<client.Route>(ann.get(path).body) == second
+  })
+}
+
+// This runs many times, with a crash, a power loss or a bad disk at each write in turn.
+test "whatever fails, an acknowledged forerun is kept, and no fourth is made" {
+  set_time_limit(5m)
+  with_sample((ann, sample) => {
+    path = enter(ann, low_route(sample))
+    replies = simulate(() => List.filled_by(4, _ => ask_for(ann, path, "pia")))
+    list = ann.get("{path}/foreruns")
+    expect list.int_at("left") >= 0 and list.int_at("left") + list.int_at("foreruns.size") == 3
+    for reply in replies.filter(it => it.end is :status(201)) {
+      expect list.json_at("foreruns.{reply.int_at("number") - 1}") == reply.body
+    }
+  })
+}
+
+test "a repeat under an idempotency key gets the first reply, even for the last forerun" {
+  with_sample((ann, sample) => {
+    path = enter(ann, low_route(sample))
+    for number in 1..=3 {
+      keyed = ann.with_header("idempotency-key", "forerun-{number}")
+      first = ask_for(keyed, path, "pia")
+      expect first.int_at("number") == number and ask_for(keyed, path, "pia").body == first.body
+    }
+  })
+}
+
+test "from nightfall no forerun is left, even if the clock is set back" {
+  with_sample((ann, sample) => {
+    path = enter(ann, low_route(sample))
+    nightfall = time.parse(ann.get(path).text_at("nightfall")) else panic("that's a time")
+    set_clock(nightfall - 1s)
+    expect ask_for(ann, path, "pia").status() == 201 and left(ann, path) == 2
+
+    set_clock(nightfall)
+    expect refusal_of(ask_for(ann, path, "pia")) == "409 too_late" and left(ann, path) == 0
+    expect left(ann, enter(ann, low_route(sample))) == 3
+
+    _ = wait_for_report(ann, path)
+    move_clock(-30m)
+    expect refusal_of(ask_for(ann, path, "pia")) == "409 too_late" and left(ann, path) == 0
+  })
+}
+
+test "a body that can't be read is refused first, and uses no forerun" {
+  with_sample((ann, sample) => {
+    (path, bo) = (enter(ann, sample), sign_up("bo"))
+    for body in ["", "noor", "\{}", `{"climber": 1}`, `{"climber": "Noor"}`, `{"climber": ""}`] {
+      for (setter, target) in [(ann, path), (bo, path), (ann, "/routes/none")] {
+        expect refusal_of(setter.post("{target}/foreruns", body)) == "400 bad_request"
+      }
+    }
+
+    expect left(ann, path) == 3
+  })
+}
+
+test "a rival can't forerun a route or see its foreruns, and has three of their own" {
+  with_sample((ann, sample) => {
+    (path, bo) = (enter(ann, sample), sign_up("bo"))
+    for (stranger, status) in [(bo, 404), (anonymous(), 401)] {
+      expect ask_for(stranger, path, "noor").status() == status
+      expect stranger.get("{path}/foreruns").status() == status
+    }
+
+    expect left(ann, path) == 3
+    use_all(ann, path)
+    expect ask_for(bo, path, "noor").status() == 404
+    own = enter(bo, sample)
+    expect listed(bo, own).is_empty() and left(bo, own) == 3
+    use_all(bo, own)
+    _ = next_morning(ann, path)
+    expect ask_for(bo, path, "noor").status() == 404
+  })
+}
+
+test "foreruns make no difference to a route, its report or the standings" {
+  with_sample((ann, sample) => {
+    bo = sign_up("bo")
+    (tried, untried) = (enter(ann, sample), enter(bo, sample))
+    entered = ann.get(tried).body
+    use_all(ann, tried)
+    expect ann.get(tried).body == entered
+    expect ann.get("/weeks/current/standings").int_at("standings.size") == 0
+    expect next_morning(ann, tried).body == wait_for_report(bo, untried).body
+    expect ann.get("/weeks/current/standings").int_at("standings.1.rank") == 1
+  })
+}
+
+test "foreruns of routes with a whole kit keep to the line, and agree with the report" {
+  set_time_limit(5m)
+  seed = each(0..6)
+  with_sample((_, _) => {
+    move_clock(168h * seed)
+    setter = log_in("ann")
+    route = json.decode<client.Route>(whole_kit(seed))
+    ladder = client.Route { ..route, line: sample_named("The ladder").line }
+    tried = if seed % 2 == 0 { route } else { ladder }
+    path = enter(setter, tried)
+    made = ["pia", "greta", "solveig"].map(name => audited(setter, path, tried, name))
+    report = json.decode<client.Report>(next_morning(setter, path).body)
+    for it in made {
+      ascent = report.ascents.first_where(up => up.climber == it.climber.name)
+      expect ascent?.line_strain == it.hardest_move?.strain
+    }
   })
 }

@@ -545,6 +545,8 @@ fn set_up_setter(name: Str) -> Customer {
   path = "/routes/{entered.text_at("id")}"
   _ = wait_for_report(owner, path)
   expect owner.get("{path}/climbs/pia").status() == 200
+  waiting = owner.put("/routes/tonight", one_hold_at(80, 170).replace("Arete", name)).text_at("id")
+  expect owner.post("/routes/{waiting}/foreruns", `{"climber": "pia"}`).status() == 201
   Customer { people: [owner], leavers: [(spare, spare.new_request("POST", "/logout", ""))] }
 }
 
@@ -566,6 +568,25 @@ test "a rival can't tell that a route is waiting for the night" with scenarios {
     // A hold where Ann has one isn't refused as too close.
     expect bo.put("/routes/tonight", one_hold_at(80, 170)).status() == 200
     worlds.also_get(["/routes?limit=1", "/weeks/current/standings"])
+  })
+}
+
+test "a rival can't tell that a route has been forerun" with scenarios {
+  set_time_limit(5m)
+  two_worlds.run(with_server, worlds => {
+    (ann, bo) = (sign_up("ann"), sign_up("bo"))
+    paths = [ann, bo].map(setter => {
+      "/routes/{setter.put("/routes/tonight", one_hold_at(80, 170)).text_at("id")}/foreruns"
+    })
+
+    _ = worlds.secretly(
+      owner: ann,
+      outsiders: [bo, anonymous()],
+      () => ann.post(paths[0], `{"climber": "pia"}`),
+    )
+
+    expect paths.map(path => bo.post(path, `{"climber": "pia"}`).status()) == [404, 201]
+    worlds.also_get(paths + ["/weeks/current/standings"])
   })
 }
 

@@ -44,8 +44,24 @@ test "a route that was saved under a blank or unprintable name keeps it" with sc
     kill()
     start([])
     expect bo.get("{waiting}/report").text_at("route") == " "
-    expect bo.get("{waiting}/report").int_at("line_grade") == 4
     expect bo.get("{climbed}/report").body == old_report
     expect bo.get("/weeks/current/standings").json_at("standings") == standings
+  })
+}
+
+test "an old report has no line grade, but a route that was waiting can be forerun" with scenarios {
+  with_old_data(bo => {
+    routes = bo.get("/routes")
+    (waiting, climbed) =
+      ("/routes/{routes.text_at("routes.0.id")}", "/routes/{routes.text_at("routes.1.id")}")
+    expect bo.get("{climbed}/report").body == old_report
+    expect bo.get("{climbed}/foreruns").body == `{"foreruns":[],"left":0}`
+    asked = List.filled_by(4, _ => bo.post("{waiting}/foreruns", `{"climber": "noor"}`).status())
+    expect asked == [201, 201, 201, 409]
+
+    wait(11 * hour)
+    expect becomes_true(15m, () => bo.get(waiting).text_at("status") == "climbed")
+    expect bo.get("{waiting}/report").int_at("line_grade") == 4
+    expect bo.get("{climbed}/report").body == old_report
   })
 }
