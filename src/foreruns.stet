@@ -2,6 +2,8 @@
 import error
 import format { Flat }
 import json { Json }
+import semaphore { Semaphore }
+import tasks
 import server/http { Request, Response, SignedIn }
 import server/private_rows { Private }
 import server/saved_state { Tx }
@@ -22,11 +24,26 @@ pub fn add_routes(edit router: http.Router<Text>) {
 
 data NewForerun is Json { climber: Text }
 
-// She climbs before the change that saves her forerun, since every other writer waits for that.
+// Only a few foreruns are made at a time. Otherwise each of a burst of requests would find one
+// left, and climb for up to a second before it was refused.
+pub locked port Turns = Semaphore
+
+pub fn new_turns() -> Semaphore { Semaphore(4) }
+
 fn ask(caller: SignedIn<Text>, request: Request, id: Str, new: NewForerun) -> Response {
   climber = climbers.first_where(it => it.name == new.climber)
     else fail error.bad_request("no climber has that name")
 
+  semaphore.with_permit(
+    Turns,
+    () => climb_and_save(caller, request, id, climber),
+  ) catch tasks.CancelReason(_) {
+    fail error.unavailable("the climbers are busy")
+  }
+}
+
+// She climbs before the change that saves her forerun, since every other writer waits for that.
+fn climb_and_save(caller: SignedIn<Text>, request: Request, id: Str, climber: Climber) -> Response {
   // A refusal waits for the change too, so that a repeat under an idempotency key gets its reply.
   attempt = Attempt.made(send_up(caller, request, id, climber)) catch refusal { :refused(refusal) }
   database.write(request, caller, (state, tx) => match attempt {

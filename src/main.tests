@@ -541,8 +541,9 @@ test "a face and a climbed route can be drawn, and a route's name can't add mark
 fn set_up_setter(name: Str) -> Customer {
   (owner, spare) = (sign_up(name), log_in(name))
   entered = owner.put("/routes/tonight", one_of_each_kind().replace("Arete", name))
-  wait(60s)
   path = "/routes/{entered.text_at("id")}"
+  expect owner.post("{path}/foreruns", `{"climber": "pia"}`).status() == 201
+  wait(60s)
   _ = wait_for_report(owner, path)
   expect owner.get("{path}/climbs/pia").status() == 200
   waiting = owner.put("/routes/tonight", one_hold_at(80, 170).replace("Arete", name)).text_at("id")

@@ -1,5 +1,6 @@
 #!/usr/bin/env python3
 """Runs the built server through one night of the slowest routes, with a crash in the middle.
+Then it sends a burst of requests to forerun one.
 
 A route is slowest when the whole kit is packed into one cluster, which has the most stances.
 """
@@ -10,12 +11,14 @@ import subprocess
 import time
 import urllib.error
 import urllib.request
+from concurrent.futures import ThreadPoolExecutor
 
 SETTERS = 4
+DAY = 86400
 
 
-def start():
-    settings = {**os.environ, "NIGHT_SECONDS": "2"}
+def start(night_seconds=2):
+    settings = {**os.environ, "NIGHT_SECONDS": str(night_seconds)}
     server = subprocess.Popen([os.environ["PROGRAM"]], env=settings, stdout=subprocess.PIPE)
     assert server.stdout.readline().startswith(b"ready"), "the server didn't start"
     return server
@@ -48,7 +51,9 @@ def cluster(week):
         is_sound = all(gap(spot, patch) > patch["radius"] for patch in face["weak_patches"])
         if kinds and is_sound and all(gap(spot, hold) >= 30 for hold in there + holds):
             holds.append({**spot, "kind": kinds.pop()})
-    line = [{"x": hold["x"], "y": hold["y"]} for hold in holds]
+    # A climber can follow this line to its top, and then has every stance to rule out.
+    in_order = sorted(holds, key=lambda it: (it["y"] < 110, it["y"]))
+    line = [{"x": hold["x"], "y": hold["y"]} for hold in in_order]
     return {"week": week["week"], "name": "n" * 80, "holds": holds, "line": line}
 
 
@@ -65,6 +70,20 @@ def wait_until_past(path, token, statuses):
     while call("GET", path, token=token)[1]["status"] in statuses:
         assert time.monotonic() < deadline, f"{path} is stuck"
         time.sleep(0.05)
+
+
+def check_burst_of_foreruns(token):
+    until_midnight = DAY - time.time() % DAY
+    if until_midnight < 30:
+        time.sleep(until_midnight + 1)
+    path = f"{enter_cluster(token)}/foreruns"
+    with ThreadPoolExecutor(200) as pool:
+        replies = list(pool.map(lambda _: call("POST", path, {"climber": "solveig"}, token), range(200)))
+    made = sorted((body for status, body in replies if status == 201), key=lambda it: it["number"])
+    refusals = [(status, body["error"]) for status, body in replies if status != 201]
+    assert refusals == [(409, "no_foreruns_left")] * 197, set(refusals)
+    assert [(it["number"], it["is_ascent"]) for it in made] == [(1, False), (2, False), (3, False)]
+    assert call("GET", path, token=token)[1] == {"foreruns": made, "left": 0}
 
 
 server = start()
@@ -91,8 +110,10 @@ try:
 
     server.terminate()
     assert server.wait(timeout=30) == 0, "the server didn't stop cleanly"
-    server = start()
+    server = start(DAY)
     assert reports == [call("GET", f"{path}/report", token=token)[1] for path, token in entries]
+
+    check_burst_of_foreruns(call("POST", "/join", {**logins[0], "name": "ann"})[1]["token"])
 finally:
     server.kill()
     server.wait()
