@@ -4,7 +4,7 @@ import format { Flat }
 import json { Json }
 import semaphore { Semaphore }
 import tasks
-import server/http { Request, Response, SignedIn }
+import server/http { Later, Request, Response, SignedIn }
 import server/private_rows { Private }
 import server/saved_state { Tx }
 import server/verbs { Verbs }
@@ -30,7 +30,13 @@ pub locked port Turns = Semaphore
 
 pub fn new_turns() -> Semaphore { Semaphore(4) }
 
-fn ask(caller: SignedIn<Text>, request: Request, id: Str, new: NewForerun) -> Response {
+fn ask(caller: SignedIn<Text>, request: Request, id: Str, body: Later<NewForerun>) -> Response {
+  // The library has another code for a field that it doesn't know.
+  new = body.read() catch unreadable {
+    if unreadable.client_code() != "unknown_name" { fail unreadable }
+    fail error.bad_request("the body's only field is climber")
+  }
+
   climber = climbers.first_where(it => it.name == new.climber)
     else fail error.bad_request("no climber has that name")
 

@@ -251,7 +251,16 @@ test "from nightfall no forerun is left, even if the clock is set back" {
 test "a body that can't be read is refused first, and uses no forerun" {
   with_sample((ann, sample) => {
     (path, bo) = (enter(ann, sample), sign_up("bo"))
-    for body in ["", "noor", "\{}", `{"climber": 1}`, `{"climber": "Noor"}`, `{"climber": ""}`] {
+    unreadable = [
+      "",
+      "noor",
+      "\{}",
+      `{"climber": 1}`,
+      `{"name": "noor"}`,
+      `{"climber": "pia", "x": 1}`,
+    ]
+    unknown = [`{"climber": "Noor"}`, `{"climber": ""}`]
+    for body in unreadable[..] + unknown {
       for (setter, target) in [(ann, path), (bo, path), (ann, "/routes/none")] {
         expect refusal_of(setter.post("{target}/foreruns", body)) == "400 bad_request"
       }
