@@ -83,7 +83,7 @@ pub spec fn is_fair(face: Face, climber: Climber, steps: [Step]) -> Bool {
   }
 }
 
-spec fn stance_before(face: Face, steps: [Step], i: Int) -> Stance {
+pub spec fn stance_before(face: Face, steps: [Step], i: Int) -> Stance {
   steps.get(i - 1)?.stance else face.start
 }
 

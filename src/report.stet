@@ -1,6 +1,6 @@
 // Sending every climber up a route, and grading it.
 import ./cliff { Brief, Grade }
-import ./line { Line }
+import ./line { Line, keeps_to_line }
 import ./moves { Climber, Step, climbers }
 import ./replay { Wall }
 import ./rock { Face, Stance }
@@ -49,6 +49,10 @@ pub fn report_on(brief: Brief, route: Route) -> Report {
 
   claim result.grade is none or any climb in result.climbs { climb.ascent?.grade == result.grade }
   claim result.points is not none
+
+  // Each climber also keeps to the line, which gets the lowest grade of those who finish it.
+  claim every climb in result.climbs { has_line_strain(brief.face, route, climb) }
+  claim result.line_grade is some(line_grade) and is_lowest_grade(line_grade, result.climbs)
 
   climbs = climbers.map(climber => send_up(brief.face, route, climber))
   grade = climbs.filter_map(climb => climb.ascent?.grade).min()
@@ -99,7 +103,7 @@ pub proof fn the_line_is_ignored(brief: Brief, a: Route, b: Route) {
 
 fn send_up(face: Face, route: Route, climber: Climber) -> Climb {
   claim result.climber == climber and is_true_account(face, route, result)
-  claim is_way_found(face, route, result)
+  claim is_way_found(face, route, result) and has_line_strain(face, route, result)
 
   wall = Wall(face, route.holds)
   steps = replay.replay(wall, climber, search.easiest_way(wall, climber))
@@ -115,10 +119,13 @@ fn send_up(face: Face, route: Route, climber: Climber) -> Climb {
 
 // She keeps to the route's line, and goes as far along it as she can.
 pub fn send_along_line(face: Face, route: Route, climber: Climber) -> Climb {
-  (wall, line) = (Wall(face, route.holds), Line(face, route.line))
+  claim result.climber == climber and is_true_account(face, route, result)
+  claim keeps_to_line(face, route.line, result.steps)
+
+  (wall, line) = (Wall(face, route.holds), Line { face, spots: route.line })
   steps = replay.replay(wall, climber, search.easiest_way_along(wall, line, climber))
     else panic("the search makes only moves that she can")
-  if not line.is_kept(face.start, steps) { panic("the search keeps to the line") }
+  if not line.is_kept(steps) { panic("the search keeps to the line") }
   Climb { climber, ascent: ascent_of(face, route.line, steps), steps }
 }
 
@@ -145,7 +152,7 @@ fn ascent_of(face: Face, line: [Spot], steps: [Step]) -> Ascent? {
 }
 
 // The climb can be replayed on this route, and what's said about it matches its steps.
-spec fn is_true_account(face: Face, route: Route, climb: Climb) -> Bool {
+pub spec fn is_true_account(face: Face, route: Route, climb: Climb) -> Bool {
   replay.is_fair(face, climb.climber, climb.steps)
     and (every step in climb.steps { replay.is_on_route(face, route.holds, step.move.to) })
     and (climb.ascent is not none) == ends_at_finish(face, climb.steps)
@@ -156,6 +163,29 @@ spec fn is_way_found(face: Face, route: Route, climb: Climb) -> Bool {
   if search.easiest_way(Wall(face, route.holds), climb.climber) returns way {
     way.size == climb.steps.size and every i, step in climb.steps { step.move == way[i] }
   }
+}
+
+// It's the greatest strain of her climb along the line, if that's an ascent.
+spec fn has_line_strain(face: Face, route: Route, climb: Climb) -> Bool {
+  if send_along_line(face, route, climb.climber) returns along {
+    match climb.line_strain {
+      some(some(strain)) => ends_at_finish(face, along.steps)
+        and (every step in along.steps { step.strain <= strain })
+        and any step in along.steps { step.strain == strain }
+      some(none) => not ends_at_finish(face, along.steps)
+      none => false
+    }
+  }
+}
+
+spec fn is_lowest_grade(line_grade: Grade?, climbs: [Climb]) -> Bool {
+  grade = line_grade else return every climb in climbs { climb.line_strain == some(none) }
+  (every climb in climbs {
+    if climb.line_strain is some(some(strain)) { strain >= 5 * (grade - 1) }
+  })
+    and any climb in climbs {
+      climb.line_strain is some(some(strain)) and strain < 5 * grade
+    }
 }
 
 spec fn ends_at_finish(face: Face, steps: [Step]) -> Bool {

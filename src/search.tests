@@ -166,7 +166,7 @@ test "every climber finds the best way up a real face that tires the tallest" {
 }
 
 fn steps_along(wall: Wall, spots: [Spot], climber: Climber) -> List<Step> {
-  replay.replay(wall, climber, easiest_way_along(wall, Line(wall.face, spots), climber))
+  replay.replay(wall, climber, easiest_way_along(wall, Line { face: wall.face, spots }, climber))
     else panic("her way can be replayed")
 }
 

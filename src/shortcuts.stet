@@ -39,7 +39,7 @@ spec fn is_an_end(face: Face, spot: Spot) -> Bool {
     or is_at(face.finish, spot)
 }
 
-spec fn takes(step: Step, spot: Spot) -> Bool {
+pub spec fn takes(step: Step, spot: Spot) -> Bool {
   step.move.limb is :left_hand | :right_hand and is_at(step.move.to, spot)
 }
 
