@@ -19,7 +19,7 @@ pub data Stop { next_hold: Spot, cause: Cause }
 
 pub type Cause = stamina | strength | reach
 
-pub fn forerun_of(face: Face, route: Route, climber: Climber) -> Forerun {
+fn forerun_of(face: Face, route: Route, climber: Climber) -> Forerun {
   claim result.route == route and result.climb.climber == climber
   claim is_true_forerun(face, result)
 
@@ -32,6 +32,17 @@ pub fn forerun_of(face: Face, route: Route, climber: Climber) -> Forerun {
   }
 
   Forerun { route, climb, stop }
+}
+
+// A forerun, with the face that it was made on. She climbs outside the store, and this is how the
+// change that saves her forerun knows that it's a true one.
+pub type Trial { pub readonly face: Face, pub readonly forerun: Forerun }
+  claim is_true_forerun(@face, @forerun)
+
+pub fn Trial.of(face: Face, route: Route, climber: Climber) -> Trial {
+  claim result.forerun.route == route and result.forerun.climb.climber == climber
+
+  Trial { face, forerun: forerun_of(face, route, climber) }
 }
 
 fn next_hold(face: Face, spots: [Spot], steps: [Step]) -> Spot {
@@ -56,7 +67,9 @@ fn cause(face: Face, route: Route, climb: Climb) -> Cause {
 }
 
 // It can be replayed on its own route's holds, keeps to that route's line, and says where it ended.
+// It's opaque so that the proofs about the store don't look inside a climb.
 pub spec fn is_true_forerun(face: Face, made: Forerun) -> Bool {
+  opaque
   Forerun { route, climb, stop } = made
   report.is_true_account(face, route, climb)
     and keeps_to_line(face, route.line, climb.steps)

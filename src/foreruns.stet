@@ -10,7 +10,7 @@ import server/saved_state { Tx }
 import server/verbs { Verbs }
 import ./access { Viewer }
 import ./cliff { Grade }
-import ./forerun { Cause, Forerun, max_per_night }
+import ./forerun { Cause, Forerun, Trial, max_per_night }
 import ./moves { Climber, climbers }
 import ./reports { MoveView, ReplayView }
 import ./rock { Face, Hold, Stance }
@@ -53,24 +53,29 @@ fn climb_and_save(caller: SignedIn<Text>, request: Request, id: Str, climber: Cl
   // A refusal waits for the change too, so that a repeat under an idempotency key gets its reply.
   attempt = Attempt.made(send_up(caller, request, id, climber)) catch refusal { :refused(refusal) }
   database.write(request, caller, (state, tx) => match attempt {
-    :made(made) => http.json_of(201, save(edit state, tx, id, made))
+    :made(trial) => http.json_of(201, save(edit state, tx, id, trial))
     :refused(refusal) => fail refusal
   })
 }
 
-type Attempt = made(Forerun) | refused(error.Error)
+type Attempt = made(Trial) | refused(error.Error)
 
-fn send_up(caller: SignedIn<Text>, request: Request, id: Str, climber: Climber) -> Forerun {
+fn send_up(caller: SignedIn<Text>, request: Request, id: Str, climber: Climber) -> Trial {
   found = read_so_far(caller, request, id)
   found.check_open(Clock.now())
-  request.compute(() => forerun.forerun_of(found.face, found.entry.route, climber))
+  request.compute(() => Trial.of(found.face, found.entry.route, climber))
 }
 
 // Night may have fallen while she climbed, and other requests may have used the last forerun.
-fn save(edit state: State, tx: Tx, id: Str, made: Forerun) -> ForerunView {
+fn save(edit state: State, tx: Tx, id: Str, trial: Trial) -> ForerunView {
   viewer = access.writer_for(tx)
   found = find_so_far(state, viewer, id)
   found.check_open(tx.now)
+  if state.saved_brief(found.entry.week)?.face != trial.face {
+    panic("a week's face never changes")
+  }
+
+  made = trial.forerun
   state.foreruns.put(viewer.key(id), Private(tx.user_id, found.foreruns + [made]))
   view_of(found.foreruns.size + 1, made, found.face.start)
 }
@@ -88,12 +93,21 @@ fn read_so_far(caller: SignedIn<Text>, request: Request, id: Str) -> SoFar {
 
 // Someone else's route gets 404, as if it didn't exist.
 pub fn find_so_far(state: State, viewer: Viewer, id: Str) -> SoFar {
+  claim if succeeds {
+    (reader, key) = (private_rows.read_as(viewer.setter()), (viewer.setter(), id))
+    state.entries.row(key)?.read(reader) == result.entry
+      and (state.foreruns.row(key)?.read(reader) else []) == result.foreruns
+      and if state.saved_brief(result.entry.week) is some(brief) { result.face == brief.face }
+  }
+
   entry = error.found(access.entry(state, viewer, id))
   SoFar { face: state.brief(entry.week).face, entry, foreruns: access.foreruns(state, viewer, id) }
 }
 
 // Fails unless the setter may have another forerun.
 fn SoFar.check_open(self, now: Moment) {
+  claim succeeds == (now < @entry.nightfall and @entry.progress is :waiting and @foreruns.size < 3)
+
   if not @entry.can_change(now) { fail error.conflict("night has fallen", code: "too_late") }
   if @left(now) <= 0 {
     fail error.conflict("a night has {max_per_night} foreruns", code: "no_foreruns_left")
@@ -120,6 +134,14 @@ data ForerunView {
 ForerunView is Json { writes_null = true }
 
 fn SoFar.view(self, now: Moment) -> ForerunsView {
+  claim result.foreruns.size == @foreruns.size
+  claim every at, view in result.foreruns {
+    view.number == at + 1 and shows_forerun(view, @foreruns[at], @face.start)
+  }
+
+  claim result.left
+    == if now < @entry.nightfall and @entry.progress is :waiting { 3 - @foreruns.size } else { 0 }
+
   ForerunsView {
     foreruns: List.filled_by(@foreruns.size, at => view_of(at + 1, @foreruns[at], @face.start)),
     left: @left(now),
@@ -127,6 +149,8 @@ fn SoFar.view(self, now: Moment) -> ForerunsView {
 }
 
 fn view_of(number: Int, made: Forerun, start: Stance) -> ForerunView {
+  claim result.number == number and shows_forerun(result, made, start)
+
   Forerun { route, climb, stop } = made
   ForerunView {
     number,
@@ -138,4 +162,20 @@ fn view_of(number: Int, made: Forerun, start: Stance) -> ForerunView {
     next_hold: stop?.next_hold,
     stopped_by: stop?.cause,
   }
+}
+
+// This takes the view apart, so a new field won't compile until it's listed here.
+spec fn shows_forerun(view: ForerunView, made: Forerun, start: Stance) -> Bool {
+  ForerunView { number: _, replay, holds, line, grade, hardest_move, next_hold, stopped_by } = view
+  reports.shows_climb(replay.value, made.climb, start)
+    and replay.value.route == made.route.name
+    and holds == made.route.holds
+    and line == made.route.line
+    and (next_hold, stopped_by) == (made.stop?.next_hold, made.stop?.cause)
+    and match made.climb.ascent {
+      some(ascent) => grade == ascent.grade
+        and hardest_move is some(move)
+        and reports.shows_move(move, made.climb.steps, start, ascent.hardest)
+      none => grade is none and hardest_move is none
+    }
 }

@@ -1,20 +1,28 @@
-// Proves that what a setter is told of one route doesn't depend on any rival's routes or reports,
-// whatever id they ask for. Nothing calls this code. The list of routes, and the writes, are left
-// to the tests in main.tests.
+// Proves that what a setter is told of one route doesn't depend on any rival's routes, reports or
+// foreruns, whatever id they ask for. Nothing calls this code. The list of routes, and the writes,
+// are left to the tests in main.tests.
 import error
 import server/private_rows { Private }
 import ./access { Viewer }
 import ./entries
+import ./forerun { Forerun }
+import ./foreruns
 import ./report { Report }
 import ./reports
 import ./state { Entry, EntryKey, State }
 
-// Adds, changes or removes a route and its report.
-pub data Edit { key: EntryKey, entry: Private<Entry>?, report: Private<Report>? }
+// Adds, changes or removes a route, its report and its foreruns.
+pub data Edit {
+  key: EntryKey,
+  entry: Private<Entry>?,
+  report: Private<Report>?,
+  foreruns: Private<List<Forerun>>?,
+}
 
 fn Edit.apply(self, edit state: State) {
   if @entry is some(row) { state.entries.put(@key, row) } else { state.entries.remove(@key) }
   if @report is some(row) { state.reports.put(@key, row) } else { state.reports.remove(@key) }
+  if @foreruns is some(row) { state.foreruns.put(@key, row) } else { state.foreruns.remove(@key) }
 }
 
 // A refusal could give a route away too, so it's compared like any other reply.
@@ -26,6 +34,10 @@ fn route_reply(state: State, viewer: Viewer, id: Str) -> Reply<entries.EntryView
 
 fn report_reply(state: State, viewer: Viewer, id: Str) -> Reply<reports.Climbed> {
   :found(reports.find_climbed(state, viewer, id) catch refusal { return :refused(refusal) })
+}
+
+fn foreruns_reply(state: State, viewer: Viewer, id: Str) -> Reply<foreruns.SoFar> {
+  :found(foreruns.find_so_far(state, viewer, id) catch refusal { return :refused(refusal) })
 }
 
 // This is for GET /routes/:id.
@@ -57,5 +69,21 @@ pub fn reports_are_private(
   before = report_reply(state, viewer, id)
   rivals.apply(edit state)
   after = report_reply(state, viewer, id)
+  proof_only(identical(before, after))
+}
+
+// The list of foreruns is made from what `find_so_far` returns, and so is each new one.
+pub fn foreruns_are_private(
+  edit state: State,
+  viewer: Viewer,
+  id: Str,
+  rivals: Edit,
+) -> ProofOnly<Bool> fails nothing {
+  claim result
+
+  if rivals.key.0 == viewer.setter() { return proof_only(true) }
+  before = foreruns_reply(state, viewer, id)
+  rivals.apply(edit state)
+  after = foreruns_reply(state, viewer, id)
   proof_only(identical(before, after))
 }

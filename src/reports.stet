@@ -206,7 +206,7 @@ spec fn shows_retreats(views: [RetreatView], climbs: [Climb], start: Stance) -> 
   }
 }
 
-spec fn shows_climb(view: ReplayView, climb: Climb, start: Stance) -> Bool {
+pub spec fn shows_climb(view: ReplayView, climb: Climb, start: Stance) -> Bool {
   ReplayView { route: _, climber, is_ascent, start: shown_start, moves: shown } = view
   climber == climb.climber
     and is_ascent == (climb.ascent is not none)
@@ -215,7 +215,7 @@ spec fn shows_climb(view: ReplayView, climb: Climb, start: Stance) -> Bool {
     and every at, move in shown { shows_move(move, climb.steps, start, at) }
 }
 
-spec fn shows_move(view: MoveView, steps: [Step], start: Stance, at: Int) -> Bool {
+pub spec fn shows_move(view: MoveView, steps: [Step], start: Stance, at: Int) -> Bool {
   MoveView { number, limb, from, to, strain, rests, fatigue, stance } = view
   step = steps.get(at) else return false
   before = steps.get(at - 1)?.stance else start

@@ -258,9 +258,10 @@ pub State is saved_state.Stored {
       tx.keeps_rule("a forerun changes no route, report or standing", adds_none or rest_unchanged)
     proved require kept_apart
 
-    // This would take seconds to check at a change, so it's only proved.
+    // These are only proved, since a report would take seconds to check at a change.
     if not tx.skips_proof {
       proved require reports_are_true(before, after)
+      proved require foreruns_are_true(before, after)
     }
   }
 }
@@ -284,6 +285,20 @@ spec fn reports_are_true(before: State, after: State) -> Bool {
         and saved.read(reader) is some(made)
         and after.briefs.row(entry.week) is some(brief)
         and report.is_report_on(brief, entry.route, made)
+    }
+  }
+}
+
+// Each new forerun keeps to the route that's saved with it, on its week's face. Only the last of a
+// row can be new.
+spec fn foreruns_are_true(before: State, after: State) -> Bool {
+  every key: EntryKey {
+    if after.foreruns.row(key) is some(saved) and before.foreruns.row(key) != saved {
+      reader = private_rows.read_as(key.0)
+      after.entries.row(key)?.read(reader) is some(entry)
+        and after.briefs.row(entry.week) is some(brief)
+        and saved.read(reader)?.last() is some(newest)
+        and forerun.is_true_forerun(brief.face, newest)
     }
   }
 }
