@@ -1,9 +1,10 @@
 import random
 import ./cliff
 import ./fixtures { bare_face, jug, whole_kit_route }
+import ./forerun { Cause, Trial }
 import ./moves { Step, climbers }
 import ./rock { Band, Face, Hold, Kind, Slope }
-import ./route { Spot }
+import ./route { Route, Spot }
 import ./sample
 
 fn steps_up(wall: Wall, climber: Climber) -> List<Step> {
@@ -235,13 +236,60 @@ test "no way along a line is further, easier or less work than the one she finds
   var rng = random.new(seed)
   wall = scattered_wall(edit rng)
   climber = Climber { ..climbers[rng.below(climbers.size)], stamina: rng.between(6, 60) }
+  expect_no_better_way_along(wall, scattered_line(wall, edit rng), climber)
+}
 
-  // The line mostly leads up, but may double back.
+// It mostly leads up, but may double back.
+fn scattered_line(wall: Wall, edit rng: random.Rng) -> List<Spot> {
   handholds = wall.holds[wall.face.holds().size..].filter(it => it.kind.takes_hands and it.y >= 100)
   var spots = handholds.sorted_by(it => it.y).map(it => Spot.of(it))
   if rng.below(3) == 0 { rng.shuffle(edit spots) }
   if spots.size > 1 and rng.below(2) == 0 { _ = spots.remove(rng.below(spots.size)) }
-  expect_no_better_way_along(wall, spots, climber)
+  spots
+}
+
+// How far along the line she can get if she never tires.
+fn tireless_progress(wall: Wall, whole: [Spot], climber: Climber) -> Int {
+  var seen = Set.of([wall.face.start]), open: List<Stance> = [wall.face.start]
+  while open.pop() is some(stance) {
+    for limb in Limb.all {
+      for to in wall.holds {
+        step = climber.try_move(wall.face, stance, 0, Move { limb, to }) else continue
+        if seen.has(step.stance) or not plain_keeps_to(whole, stance, step) { continue }
+        seen.add(step.stance)
+        open.push(step.stance)
+      }
+    }
+  }
+
+  seen.map(stance => plain_progress(whole, stance)).max() else panic("she can stay at the start")
+}
+
+test "a forerun is stopped by what the plain search says she lacks" {
+  set_time_limit(120s)
+  var causes = Set<Cause>()
+  for seed in 0..150 {
+    var rng = random.new(seed)
+    wall = scattered_wall(edit rng)
+    placed = wall.holds[wall.face.holds().size..]
+    route = Route { name: "Scattered", holds: placed, line: scattered_line(wall, edit rng) }
+    (stamina, strength) = (rng.between(6, 60), rng.between(15, 56))
+    climber = Climber { ..climbers[seed % climbers.size], stamina, strength }
+    made = Trial.of(wall.face, route, climber).forerun
+    stop = made.stop else continue
+
+    whole = whole_line(wall.face, route.line)
+    far = plain_progress(whole, made.climb.steps.last()?.stance else wall.face.start)
+    limits = [strength, 9999]
+    gains = limits.map(it => {
+      tireless_progress(wall, whole, Climber { ..climber, stamina: 9999, strength: it }) > far
+    })
+
+    expect stop.cause == if gains[0] { :stamina } else if gains[1] { :strength } else { :reach }
+    causes.add(stop.cause)
+  }
+
+  expect causes.size == 3
 }
 
 test "she finds the best way along a line on a week's real face, with its whole kit" {
