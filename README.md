@@ -9,15 +9,16 @@ A route setting game, as an HTTP service. Each week brings a new rock face and a
 
 It listens on http://127.0.0.1:8080 (set `HOST` and `PORT` to change that), and keeps its data in data/ (or `DATA`). Night falls at midnight UTC. To try it without waiting, set `NIGHT_SECONDS` as above, to any number that divides a day.
 
-This signs up, enters the week's sample route with its jugs changed to edges, and reads the result:
+This signs up, enters the week's sample route with its jugs changed to edges, has Noor forerun it, and reads the result:
 
     U=http://127.0.0.1:8080
     AUTH="Authorization: Bearer $(curl -s $U/join --json '{"name": "ann", "password": "a long password"}' | jq -r .token)"
     curl -s $U/weeks/current/picture > face.svg
     curl -s $U/weeks/current/sample | sed 's/"jug"/"edge"/g' > route.json
     ID=$(curl -s -X PUT $U/routes/tonight -H "$AUTH" --json @route.json | jq -r .id)
+    curl -s $U/routes/$ID/foreruns -H "$AUTH" --json '{"climber": "noor"}' | jq '{grade, next_hold, stopped_by}'
     sleep 7
-    curl -s $U/routes/$ID/report -H "$AUTH" | jq '{requested_grade, grade, points}'
+    curl -s $U/routes/$ID/report -H "$AUTH" | jq '{requested_grade, grade, line_grade, points}'
     curl -s $U/routes/$ID/climbs/pia -H "$AUTH" | jq -c '.moves[] | [.limb, .to, .strain, .rests]'
     curl -s $U/routes/$ID/picture -H "$AUTH" > route.svg
     curl -s $U/weeks/current/standings -H "$AUTH"
@@ -31,7 +32,9 @@ This signs up, enters the week's sample route with its jugs changed to edges, an
 | **With a token** | |
 | `PUT /routes/tonight` | Enters or replaces your route for the coming night: `{week, name, holds: [{x, y, kind}], line: [{x, y}]}` |
 | `GET /routes`, `GET /routes/:id` | Your routes, each `waiting`, `climbing` or `climbed` |
-| `GET /routes/:id/report` | The grade, your points, each ascent with its hardest move and shortcuts, and where the others turned back |
+| `POST /routes/:id/foreruns` | Has the `{climber}` try your waiting route now, keeping to your line. You have three for each night |
+| `GET /routes/:id/foreruns` | That route's `foreruns`, oldest first, and how many are `left` |
+| `GET /routes/:id/report` | The grade and the line's own, your points, each ascent with its hardest move and shortcuts, and where the others turned back |
 | `GET /routes/:id/climbs/:climber` | Her climb hold by hold, with all four limbs after each move |
 | `GET /routes/:id/picture` | Each climber at her hardest move, as SVG |
 | `GET /weeks/:week/standings` | The setters, ranked by their best route of the week |
@@ -65,6 +68,10 @@ Any other name is kept exactly as it was sent, in any script, with its emoji and
 
 **Grading.** Each climber takes the way whose hardest move is easiest, and of those the one with the least strain in all. Her grade is 1 for a hardest strain of 0 to 4, 2 for 5 to 9, and so on. The route gets the lowest of their grades.
 
+**Keeping to the line.** Put the start, your line's holds and the finish in that order. A climber who keeps to the line moves a hand only to a later hold than the one it leaves, and at most one past her leading hand's. Her feet may use anything. She goes as far as her leading hand can get, where both hands on the finish is further than one, and chooses among the ways there as above. The night's climbers know nothing of your line, but each then goes up again and keeps to it. The report's `line_grade` is the lowest grade of those who finish that way, and an ascent's `line_strain` is the strain of her hardest move that way. Either is null if there's no such finish, and neither affects your points.
+
+**Foreruns.** A forerun keeps to the line. It has a replay's fields, its `number`, and the `holds` and `line` that she tried. If she finished, it has a `grade` and a `hardest_move`. If not, `next_hold` is the first hold of the line that she didn't take, or else the finish. `stopped_by` is then `stamina` if she'd get further with unlimited stamina, else `strength` if she would with unlimited strength as well, and else `reach`. The first of these refusals applies: 400 `bad_request` for a body that can't be read or an unknown climber, 404 for a route that isn't yours, 409 `too_late` from its nightfall, and 409 `no_foreruns_left`.
+
 **Scoring.** The requested grade earns 300 points, one grade off 200, and two off 100. Each ascent adds 10, and up to 10 more as the holds that her hands took match your line. A route that nobody gets up has no grade and no points.
 
 ## What's proved, and what isn't
@@ -78,6 +85,12 @@ The numbers in brackets are those of the rules in NOTES.md.
 - The report and the replays that are made for you have the saved values in every field, and leave out no climber or move. A route shows its saved holds, line, status and grade, and a row of the standings its saved names, grade and points. These proofs stop at the record that becomes the JSON. [2, 4]
 - A report shows the points that were saved with it. One from the first release, which saved none, shows those of that release's scoring. [6]
 
+**Proved about foreruns and the line**
+- A forerun's grade and hardest move come from its moves, as an ascent's do. It has a `next_hold` and a `stopped_by` just when she didn't finish, and `next_hold` is the first hold of the line that her hands didn't take, or else the finish. [11]
+- A climb that keeps to the line, and gets a hand to the finish, has taken every hold of the line. [11]
+- A new report's `line_strain` is the greatest strain of that climber's climb along the line, and is null just when that doesn't finish. Its `line_grade` is the lowest grade of those strains.
+- The list of foreruns shows each one's saved name, holds, line and moves, in order, and how many are left. The proof stops at the record that becomes the JSON. [11]
+
 **Proved about setting**
 - A route passes the check just when it keeps to the kit, stays off weak rock, keeps its spacing and has a valid line. No request or job can save one that hasn't passed. [5]
 - No request or job can add a route, or change its name, holds or line, unless its name passes the check. A name that passes has no control character or line break, and isn't all white space. The rest of the rule for names is only tested. [8]
@@ -88,22 +101,26 @@ The numbers in brackets are those of the rules in NOTES.md.
 - A route is added only to the current week, and for a night that's at most a day away.
 - A route becomes climbed just when its report is saved, and has that report's grade. [6]
 - A setter's standing has the route's name, the grade and the points of one of their reports for that week, and never gets worse. No new report is better than it, and of two that tie, it has the earlier.
-- A saved route or report is opened only as its setter, by the night's climbers, or by the store's own rules and indexes. The standings show every setter a route's name, grade and points. Their `next` also holds the last row's account id and night. [7]
-- What's found when you ask for one route, or for its report, replay or picture, doesn't depend on any rival's routes or reports, and nor does a refusal. This trusts the handlers to pass the real caller. [7]
+- A route never has more than three foreruns. One is added only before the route's nightfall, by its setter, and in a change that touches no route, report or standing. None is changed, and none is removed while its route remains. The store's unique index gives a setter one route for a night. [11, 12, 13]
+- A saved route, report or forerun is opened only as its setter, by the night's climbers, or by the store's own rules and indexes. The standings show every setter a route's name, grade and points. Their `next` also holds the last row's account id and night. [7]
+- What's found when you ask for one route, or for its report, replay, picture or foreruns, doesn't depend on any rival's routes, reports or foreruns, and nor does a refusal. This trusts the handlers to pass the real caller. [7, 13]
 
 The proofs about saved data take the store's library on trust. They cover each change, and don't look again at rows that an earlier release saved. No proof says that a call returns, so none rules out a panic.
 
 **Checked as it runs, by proved checks**
 - The search's moves are replayed before they're reported. Whatever passes goes on from the start one limb at a time, on holds that are there, and within her reach, strength and stamina. Her hands are never on a chip or the ground, she rests just where the rules let her, and her fatigue adds up from each move's strain. That strain is what the game's one formula gives for that move. [1, 2]
 - Before a report is saved, the route and the week that were climbed are compared with the saved ones. With that check, it's proved that no request or job can save any report but the climbers' own on that route and its week's face. [6]
+- A climb along the line is replayed in the same way, and each move of a hand is checked against the line. Before a forerun is saved, the face that she climbed is compared with the week's. With those checks, it's proved that every forerun that's saved keeps to the rules of climbing and to the line that's saved with it, on the holds that are saved with it. [11]
 
 **Only tested**
 - That no easier way exists than the one she finds. The search is compared with a slow, plain one on small random faces, and on eleven real weeks' faces with a whole kit. [3]
+- That no way along the line goes further or is easier than hers, and that `stopped_by` names what she lacked. Both are compared with plain searches on small random faces, and the first on ten real weeks' too.
+- That a forerun is made on the route that you'd entered and by the climber that you named, that you do get all three, that each refusal has its code, and that they outlast crashes and go with your account. [11, 12]
 - That the formula for strain is the one above, that she fits the start, the holds on either side of a shortcut, a new report's points, and the ranks, order and setters' names in the standings.
 - That the handlers send what the proved functions make, and that the pictures show it. A client with none of the server's code replays each climb, works out each strain, the report and the picture's marks from the moves, and compares them. Five nights of standings are compared with a plain list.
-- That sign-in keeps setters apart, and that the list of routes, the standings and the writes tell a rival nothing more. Nothing checks how long a reply takes. [7]
+- That sign-in keeps setters apart, and that the list of routes, the standings and the writes tell a rival nothing more. Nothing checks how long a reply takes. [7, 13]
 - That a name with a direction control, or one that's blank but for its direction marks, is refused, and that an allowed name is accepted and kept as it was sent. The check is compared with Unicode's tables for every character. [8]
-- That a refused entry leaves tonight's route as it was, and that data from before names were checked opens unchanged and is climbed. [9, 10]
+- That a refused entry leaves tonight's route as it was, and that data from before names were checked opens unchanged, can be forerun and is climbed. [9, 10]
 - That an allowed route is accepted over HTTP, that the samples for 2027 can be climbed, that no route is climbed before its nightfall, and that every entered route gets its report despite crashes and a failing disk. [6]
 
-A route takes about 0.1 s to climb. The slowest that was found, with the whole kit in one cluster, takes under 3 s and 20 MB.
+A route takes about 0.1 s to climb. The slowest that was found, with the whole kit in one cluster, takes under 4 s, and the server about 30 MB. A forerun takes about 10 ms, and the slowest about 1 s. Four are made at a time, and other requests for one wait their turn.
