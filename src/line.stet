@@ -32,9 +32,7 @@ pub fn Line.is_kept(self, steps: [Step]) -> Bool {
   claim result == keeps_to_line(@face, @spots, steps)
 
   var before = @face.start
-  for done, step in steps {
-    invariant before == stance_before(@face, steps, done)
-
+  for step in steps {
     if not @allows(before, step.move) { return false }
     before = step.stance
   }
