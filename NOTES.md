@@ -39,7 +39,7 @@ There are none.
 - A climber who keeps to the line, for a forerun or for a report's `line_grade`, takes its holds in turn with her hands, and never moves a hand back. She goes as far along it as her leading hand can get, even where it leads down.
 - A forerun that doesn't finish counts as one of the three, and so does a repeat. A refusal doesn't. Replacing the route gives none back, and unused ones don't carry over.
 - A forerun's body has just `climber`, which is one of the five names, in lower case. Any other field gets `bad_request`.
-- A forerun is made on the route as it was when it was asked for, and keeps that name, those holds and that line, even if the route is replaced while she climbs. If night falls while she climbs, it gets `too_late`.
+- A forerun is made on the route as it was when she set out, which may be after a short wait for her turn. It keeps that name, those holds and that line, even if the route is replaced while she climbs. If night falls while she climbs, it gets `too_late`.
 - A report that was saved before there were foreruns has no `line_grade` or `line_strain`. A route that was waiting then can be forerun, and its report has them.
 - Setters with equal points share a rank, and the earlier night is listed first. Of one setter's equal routes, the earlier stands.
 - Setters don't see each other's routes, even after the week has ended. They see only the standings.
