@@ -119,13 +119,16 @@ pub State is saved_state.Stored {
     kept_true_owner = tx.keeps_rule("a route belongs to its setter", true_owner)
     proved require kept_true_owner
 
-    // The rules below let a report or a standing go only with its setter's routes.
-    only_leavers = entries.all_changes(before.entries, ((setter, _), _, new_row) => {
-      new_row is not none or tx.members.get(setter) is none
+    // The rules below let a report or a standing go only with its setter's routes, and a route that
+    // has either is past withdrawing.
+    may_go = entries.all_changes(before.entries, ((setter, _), old_row, new_row) => {
+      new_row is not none
+        or tx.members.get(setter) is none
+        or (old_row?.read(private_rows.read_as(setter)) is some(entry) and entry.can_change(tx.now))
     })
 
-    kept_only_leavers = tx.keeps_rule("a route goes only with its setter's account", only_leavers)
-    proved require kept_only_leavers
+    kept_may_go = tx.keeps_rule("a route goes only before nightfall, or with its account", may_go)
+    proved require kept_may_go
 
     in_time = entries.all_changes(before.entries, ((setter, _), old_row, new_row) => {
       setter_has_left = entries.count_under(setter) == 0
@@ -337,8 +340,8 @@ fn is_for_tonight(entry: Entry, now: Moment) -> Bool {
 }
 
 fn is_in_time(before: read Entry?, after: read Entry?, now: Moment) -> Bool {
-  new = after else return false
-  was = before else return new.can_change(now)
+  was = before else return after is some(added) and added.can_change(now)
+  new = after else return was.can_change(now)
   new.week == was.week
     and new.nightfall == was.nightfall
     and (new.route == was.route or was.can_change(now))

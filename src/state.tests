@@ -14,15 +14,15 @@ const midnight = evening + 1h
 
 // Ann's route "1" is waiting for midnight. Her "out" is being climbed, and her "done" has been,
 // which gave it grade 5 and her 100 points. Her "1" has had two foreruns.
-fn usual_state() -> State {
+fn usual_state(ann: Str = "ann") -> State {
   var state = State {}
   _ = state.keep_brief(week)
-  save(edit state, "ann", "1", an_entry())
-  save(edit state, "ann", "out", entry_out(:climbing))
-  save(edit state, "ann", "done", entry_done(:climbed(5)))
-  save_report(edit state, "ann", "done", 5)
-  save_standing(edit state, "ann", 100, midnight - 48h)
-  save_foreruns(edit state, "ann", "1", [0, 1])
+  save(edit state, ann, "1", an_entry())
+  save(edit state, ann, "out", entry_out(:climbing))
+  save(edit state, ann, "done", entry_done(:climbed(5)))
+  save_report(edit state, ann, "done", 5)
+  save_standing(edit state, ann, 100, midnight - 48h)
+  save_foreruns(edit state, ann, "1", [0, 1])
   state
 }
 
@@ -31,6 +31,19 @@ fn refusal(user_id: Str, make_edit: fn(edit State), now: Moment = evening) -> Te
   before = usual_state()
   var after = copy before, tx = saved_state.fake_tx(user_id, now)
   make_edit(edit after)
+  saved_state.run_rules(before, after, edit tx)
+  (tx.broken_rule?.text()).map(line => copy Str(line))
+}
+
+// In `refusal` nobody has an account, so the rules take every setter for one who has left. Here Ann
+// has one, and makes the edit, which is given her account's id.
+fn members_refusal(make_edit: fn(edit State, Str), now: Moment = evening) -> Text? {
+  var joining = saved_state.fake_tx("", now)
+  ann = members.add_account(edit joining, "ann", members.no_password(), database).id
+  before = usual_state(ann)
+  var after = copy before, tx = saved_state.fake_tx(ann, now)
+  tx.members = joining.members
+  make_edit(edit after, ann)
   saved_state.run_rules(before, after, edit tx)
   (tx.broken_rule?.text()).map(line => copy Str(line))
 }
@@ -96,6 +109,7 @@ test "a setter can change only their own routes" {
   rule = "a setter can change only their own routes"
   expect refusal("ann", remove_anns_routes) is none
   expect refusal("bo", remove_anns_routes) == rule
+  expect refusal("bo", state => withdraw_first(edit state, "ann")) == rule
   expect refusal("bo", state => save(edit state, "ann", "2", an_entry())) == rule
 }
 
@@ -104,15 +118,21 @@ test "a route belongs to its setter" {
     == "a route belongs to its setter"
 }
 
-// The other tests' setters have no accounts, so this rule lets their routes go.
-test "a route goes only with its setter's account" {
-  var tx = saved_state.fake_tx("", evening), before = State {}
-  id = members.add_account(edit tx, "ann", members.no_password(), database).id
-  save(edit before, id, "1", an_entry())
-  var own = saved_state.fake_tx(id, evening)
-  own.members = tx.members
-  saved_state.run_rules(before, State {}, edit own)
-  expect own.broken_rule?.text() == "a route goes only with its setter's account"
+fn withdraw_first(edit state: State, setter: Str) {
+  state.entries.remove((setter, "1"))
+  state.foreruns.remove((setter, "1"))
+}
+
+test "a route goes only before nightfall, or with its account" {
+  rule = "a route goes only before nightfall, or with its account"
+  expect members_refusal(withdraw_first, now: midnight - 1ms) is none
+  expect members_refusal(withdraw_first, now: midnight) == rule
+  expect rule == members_refusal((state, ann) => { _ = state.entries.remove_range(:under(ann)) })
+
+  // The clock has been set back to before the climbers went out.
+  id = each("out", "done")
+  expect members_refusal((state, ann) => state.entries.remove((ann, id)), now: evening - 72h)
+    == rule
 }
 
 test "a route can't change after nightfall" {
@@ -125,7 +145,7 @@ test "a route can't change after nightfall" {
 
   postponed = Entry { ..an_entry(), nightfall: midnight + 24h }
   expect refusal("ann", state => save(edit state, "ann", "1", postponed)) == rule
-  expect rule == refusal("ann", state => {
+  expect rule == refusal("ann", now: midnight, state => {
     save(edit state, "ann", "2", postponed)
     state.entries.remove(("ann", "1"))
   })
@@ -141,6 +161,12 @@ test "a new route is for this week, and the coming night" {
   tonight = Entry { ..an_entry(), nightfall: evening + 24h }
   expect refusal("bo", state => save(edit state, "bo", "1", tonight)) is none
   expect refusal("bo", state => save(edit state, "bo", "1", tonight), now: evening - 1ms) == rule
+
+  // Withdrawing a route is no way to postpone it.
+  expect rule == refusal("ann", state => {
+    save(edit state, "ann", "2", Entry { ..an_entry(), nightfall: midnight + 24h })
+    withdraw_first(edit state, "ann")
+  })
 
   // It's the first moment of the next week, or the last of the one before.
   now = each(cliff.week_end(week), week.start_of_day() - 1ms)
