@@ -51,6 +51,12 @@ pub fn foreruns(state: State, viewer: Viewer, id: Str) -> List<Forerun> {
   stored.read(viewer.reader) else panic("a setter can read their own foreruns")
 }
 
+// How many foreruns the viewer had for that night, on routes that they've since withdrawn.
+pub fn withdrawn_foreruns(state: State, viewer: Viewer, nightfall: Moment) -> Size {
+  stored = state.withdrawn_foreruns.get((viewer.setter(), nightfall)) else return 0
+  stored.read(viewer.reader) else panic("a setter can read their own count")
+}
+
 // The night's work may read any setter's entry. No handler has an Operator, so none can call this.
 pub fn entry_to_climb(state: State, _operator: Operator, key: EntryKey) -> Entry? {
   entry(state, Viewer { reader: private_rows.read_as(key.0) }, key.1)

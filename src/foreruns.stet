@@ -84,8 +84,9 @@ fn list(caller: SignedIn<Text>, request: Request, id: Str) -> ForerunsView {
   read_so_far(caller, request, id).view(Clock.now())
 }
 
-// An entry with the foreruns that it has had, and the face that it was set on.
-pub data SoFar { face: Face, entry: Entry, foreruns: List<Forerun> }
+// An entry with the foreruns that it has had, and the face that it was set on. `withdrawn` counts
+// that night's other foreruns, which went with their routes.
+pub data SoFar { face: Face, entry: Entry, foreruns: List<Forerun>, withdrawn: Size }
 
 fn read_so_far(caller: SignedIn<Text>, request: Request, id: Str) -> SoFar {
   database.read(request, state => find_so_far(state, access.viewer_for(caller), id))
@@ -97,16 +98,24 @@ pub fn find_so_far(state: State, viewer: Viewer, id: Str) -> SoFar {
     (reader, key) = (private_rows.read_as(viewer.setter()), (viewer.setter(), id))
     state.entries.row(key)?.read(reader) == result.entry
       and (state.foreruns.row(key)?.read(reader) else []) == result.foreruns
+      and (state.withdrawn_foreruns.row((key.0, result.entry.nightfall))?.read(reader) else 0)
+        == result.withdrawn
       and if state.saved_brief(result.entry.week) is some(brief) { result.face == brief.face }
   }
 
   entry = error.found(access.entry(state, viewer, id))
-  SoFar { face: state.brief(entry.week).face, entry, foreruns: access.foreruns(state, viewer, id) }
+  SoFar {
+    face: state.brief(entry.week).face,
+    entry,
+    foreruns: access.foreruns(state, viewer, id),
+    withdrawn: access.withdrawn_foreruns(state, viewer, entry.nightfall),
+  }
 }
 
 // Fails unless the setter may have another forerun.
 fn SoFar.check_open(self, now: Moment) {
-  claim succeeds == (now < @entry.nightfall and @entry.progress is :waiting and @foreruns.size < 3)
+  claim succeeds
+    == (now < @entry.nightfall and @entry.progress is :waiting and @foreruns.size + @withdrawn < 3)
 
   if not @entry.can_change(now) { fail error.conflict("night has fallen", code: "too_late") }
   if @left(now) <= 0 {
@@ -115,7 +124,7 @@ fn SoFar.check_open(self, now: Moment) {
 }
 
 fn SoFar.left(self, now: Moment) -> Int {
-  if @entry.can_change(now) { max_per_night - @foreruns.size } else { 0 }
+  if @entry.can_change(now) { max_per_night - @foreruns.size - @withdrawn } else { 0 }
 }
 
 data ForerunsView is Json { foreruns: List<ForerunView>, left: Int }
@@ -140,7 +149,11 @@ fn SoFar.view(self, now: Moment) -> ForerunsView {
   }
 
   claim result.left
-    == if now < @entry.nightfall and @entry.progress is :waiting { 3 - @foreruns.size } else { 0 }
+    == if now < @entry.nightfall and @entry.progress is :waiting {
+      3 - @foreruns.size - @withdrawn
+    } else {
+      0
+    }
 
   ForerunsView {
     foreruns: List.filled_by(@foreruns.size, at => view_of(at + 1, @foreruns[at], @face.start)),

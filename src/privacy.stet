@@ -9,20 +9,28 @@ import ./forerun { Forerun }
 import ./foreruns
 import ./report { Report }
 import ./reports
-import ./state { Entry, EntryKey, State }
+import ./state { Entry, EntryKey, NightKey, State }
 
-// Adds, changes or removes a route, its report and its foreruns.
+// Adds, changes or removes a route, its report and its foreruns, and a count of withdrawn ones.
 pub data Edit {
   key: EntryKey,
   entry: Private<Entry>?,
   report: Private<Report>?,
   foreruns: Private<List<Forerun>>?,
+  nightfall: Moment,
+  withdrawn_foreruns: Private<Size>?,
 }
 
 fn Edit.apply(self, edit state: State) {
   if @entry is some(row) { state.entries.put(@key, row) } else { state.entries.remove(@key) }
   if @report is some(row) { state.reports.put(@key, row) } else { state.reports.remove(@key) }
   if @foreruns is some(row) { state.foreruns.put(@key, row) } else { state.foreruns.remove(@key) }
+
+  night: NightKey = (@key.0, @nightfall)
+  match @withdrawn_foreruns {
+    some(row) => state.withdrawn_foreruns.put(night, row)
+    none => state.withdrawn_foreruns.remove(night)
+  }
 }
 
 // A refusal could give a route away too, so it's compared like any other reply.

@@ -52,6 +52,8 @@ pub StandingIndexes is store.Indexes<StandingKey, Standing> {
   }
 }
 
+pub type NightKey = (Text, Moment)  // the setter and the nightfall
+
 pub type State {
   briefs: store.Table<Date, Brief> = store.Table(),  // by week
   pub entries: store.Table<EntryKey, Private<Entry>, store.InMemory, EntryIndexes> = store.Table(),
@@ -63,6 +65,9 @@ pub type State {
 
   // Each entry's, oldest first. An entry keeps its key when its route is replaced.
   pub foreruns: store.Table<EntryKey, Private<List<Forerun>>, store.OnDisk> = store.Table(),
+
+  // How many of a night's foreruns went with routes that were withdrawn. They still count.
+  pub withdrawn_foreruns: store.Table<NightKey, Private<Size>> = store.Table(),
 }
 
 pub State is store.Tables
@@ -88,12 +93,14 @@ pub fn State.keep_brief(edit self, week: Date) -> Brief {
 // Deletes what a removed member has saved. The library calls it as that member.
 pub fn State.remove_member(edit self, edit tx: Tx, _member_id: Str) {
   // A new table won't compile until it's listed here.
-  State { briefs: _, entries: _, standings: _, reports: _, foreruns: _ } = self
+  State { briefs: _, entries: _, standings: _, reports: _, foreruns: _, withdrawn_foreruns: _ } =
+    self
   if tx.members.get(tx.user_id) is not none { panic("a member's rows go after their account") }
   _ = @entries.remove_range(:under(tx.user_id))
   _ = @standings.remove_range(:under(tx.user_id))
   _ = @reports.remove_range(:under(tx.user_id))
   _ = @foreruns.remove_range(:under(tx.user_id))
+  _ = @withdrawn_foreruns.remove_range(:under(tx.user_id))
 }
 
 pub State is saved_state.Stored {
@@ -104,7 +111,7 @@ pub State is saved_state.Stored {
   // would be saved, and each is also proved of every change that the program can make.
   fn rules(before: State, after: State, edit tx: Tx) {
     // A new table won't compile until it's listed here.
-    State { briefs, entries, standings, reports, foreruns } = after
+    State { briefs, entries, standings, reports, foreruns, withdrawn_foreruns } = after
 
     briefs_fixed = briefs.all_old_rows(before.briefs, _ => false)
     kept_briefs_fixed = tx.keeps_rule("a week's brief never changes", briefs_fixed)
@@ -247,11 +254,31 @@ pub State is saved_state.Stored {
     rationed = foreruns.all_changes(before.foreruns, (key, _, new_row) => {
       reader = private_rows.read_as(key.0)
       made = new_row?.read(reader) else return true
-      made.size <= 3 and entries.get(key)?.read(reader) is some(entry) and entry.can_change(tx.now)
+      entry = entries.get(key)?.read(reader) else return false
+      made.size <= 3 - after.withdrawn_count((key.0, entry.nightfall)) and entry.can_change(tx.now)
     })
 
     kept_rationed = tx.keeps_rule("a night has three foreruns, all before nightfall", rationed)
     proved require kept_rationed
+
+    // A withdrawn route's foreruns go with it, and are added to a count that never falls.
+    carried_over = entries.all_changes(before.entries, (key, old_row, new_row) => {
+      if new_row is not none or tx.members.get(key.0) is none { return true }
+      reader = private_rows.read_as(key.0)
+      night = (key.0, old_row?.read(reader)?.nightfall else return false)
+      made = before.foreruns.get(key)?.read(reader)?.size else 0
+      not foreruns.has(key) and after.withdrawn_count(night) - before.withdrawn_count(night) == made
+    })
+
+    never_falls = withdrawn_foreruns.all_changes(before.withdrawn_foreruns, (night, _, new_row) => {
+      night.0 == tx.user_id and match new_row {
+        some(_) => after.withdrawn_count(night) > before.withdrawn_count(night)
+        none => tx.members.get(night.0) is none
+      }
+    })
+
+    kept_spent = tx.keeps_rule("a withdrawal gives no foreruns back", carried_over and never_falls)
+    proved require kept_spent
 
     adds_none = foreruns.all_changes(before.foreruns, (_, _, new_row) => new_row is none)
     rest_unchanged = entries.all_changes(before.entries, (_, _, _) => false)
@@ -273,6 +300,11 @@ pub State is saved_state.Stored {
 fn State.reported(self, key: EntryKey) -> (Entry, Report)? {
   reader = private_rows.read_as(key.0)
   (try @entries.get(key)?.read(reader), try @reports.get(key)?.read(reader))
+}
+
+// Only the rules may call this.
+fn State.withdrawn_count(self, night: NightKey) -> Size {
+  @withdrawn_foreruns.get(night)?.read(private_rows.read_as(night.0)) else 0
 }
 
 fn State.has_reported_grade(self, key: EntryKey) -> Bool {

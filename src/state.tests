@@ -13,7 +13,8 @@ const evening = Moment.epoch()
 const midnight = evening + 1h
 
 // Ann's route "1" is waiting for midnight. Her "out" is being climbed, and her "done" has been,
-// which gave it grade 5 and her 100 points. Her "1" has had two foreruns.
+// which gave it grade 5 and her 100 points. Her "1" has had two foreruns, and on the night of "out"
+// she withdrew a route that had had two.
 fn usual_state(ann: Str = "ann") -> State {
   var state = State {}
   _ = state.keep_brief(week)
@@ -23,6 +24,7 @@ fn usual_state(ann: Str = "ann") -> State {
   save_report(edit state, ann, "done", 5)
   save_standing(edit state, ann, 100, midnight - 48h)
   save_foreruns(edit state, ann, "1", [0, 1])
+  save_count(edit state, ann, 2, midnight - 24h)
   state
 }
 
@@ -86,6 +88,10 @@ fn save_foreruns(edit state: State, setter: Str, id: Str, by: [Int]) {
   state.foreruns.put((setter, id), Private(setter, foreruns_by(by)))
 }
 
+fn save_count(edit state: State, setter: Str, count: Size, nightfall: Moment = midnight) {
+  state.withdrawn_foreruns.put((setter, nightfall), Private(setter, count))
+}
+
 // Marks Ann's route "out" as climbed at grade 5, and saves its report.
 fn finish_outing(edit state: State, points: Size = 100) {
   save(edit state, "ann", "out", entry_out(:climbed(5)))
@@ -121,6 +127,7 @@ test "a route belongs to its setter" {
 fn withdraw_first(edit state: State, setter: Str) {
   state.entries.remove((setter, "1"))
   state.foreruns.remove((setter, "1"))
+  save_count(edit state, setter, 2)
 }
 
 test "a route goes only before nightfall, or with its account" {
@@ -289,12 +296,41 @@ test "a night has three foreruns, all before nightfall" {
   expect refusal("ann", state => save_foreruns(edit state, "ann", "out", [0]), now: evening - 72h)
     == rule
 
+  // One more went with a route that she withdrew.
+  expect rule == refusal("ann", state => {
+    save_count(edit state, "ann", 1)
+    save_foreruns(edit state, "ann", "1", [0, 1, 2])
+  })
+
   var before = usual_state(), tx = saved_state.fake_tx("ann", evening)
   save_foreruns(edit before, "ann", "1", [0, 1, 2])
   var after = copy before
   save_foreruns(edit after, "ann", "1", [0, 1, 2, 3])
   saved_state.run_rules(before, after, edit tx)
   expect tx.broken_rule?.text() == rule
+}
+
+type Refund = uncounted | too_few | other_night | foreruns_stay | lowered | removed
+
+test "a withdrawal gives no foreruns back" {
+  rule = "a withdrawal gives no foreruns back"
+  expect refusal("bo", state => save_count(edit state, "ann", 3)) == rule
+
+  refund = each(Refund.all)
+  expect rule == members_refusal((state, ann) => {
+    withdraw_first(edit state, ann)
+    match refund {
+      :uncounted => state.withdrawn_foreruns.remove((ann, midnight))
+      :too_few => save_count(edit state, ann, 1)
+      :other_night => {
+        state.withdrawn_foreruns.remove((ann, midnight))
+        save_count(edit state, ann, 2, midnight + 24h)
+      }
+      :foreruns_stay => save_foreruns(edit state, ann, "1", [0, 1])
+      :lowered => save_count(edit state, ann, 1, midnight - 24h)
+      :removed => state.withdrawn_foreruns.remove((ann, midnight - 24h))
+    }
+  })
 }
 
 test "a forerun changes no route, report or standing" {
@@ -314,11 +350,13 @@ test "a removed member's routes are deleted, and nobody else's are" {
     save_report(edit state, setter, "1", 5)
     save_standing(edit state, setter, 100)
     save_foreruns(edit state, setter, "1", [0])
+    save_count(edit state, setter, 1)
   }
 
   state.remove_member(edit tx, "ann")
   expect state.entries.size() == 1 and state.entries.has(("bo", "1"))
   expect state.reports.size() == 1 and state.reports.has(("bo", "1"))
   expect state.foreruns.size() == 1 and state.foreruns.has(("bo", "1"))
+  expect state.withdrawn_foreruns.size() == 1 and state.withdrawn_foreruns.has(("bo", midnight))
   expect state.standings.size() == 1 and state.standings.has(("bo", week))
 }
