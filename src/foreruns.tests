@@ -4,30 +4,11 @@ import time
 import server/scenarios { Reply, TestClient, anonymous, kill, move_clock, start }
 import ./client
 import ./scenes {
-  enter_route, log_in, sample_named, sign_up, wait_for_report, whole_kit, with_server,
+  ask_for, enter, left, log_in, low_route, next_morning, refusal_of, sample_named, set_clock,
+  sign_up, wait_for_report, whole_kit, with_kinds, with_sample,
 }
 
 with scenarios
-
-// `move_clock` drops any fraction of a millisecond, which would leave the clock just short.
-fn set_clock(to: Moment) { move_clock(Duration.from_ms(to.ms() - Clock.now().ms())) }
-
-// Runs a scene in the week of 2027-01-04, an hour before a nightfall.
-fn with_sample(scenario: fn(TestClient, client.Route)) {
-  with_server(() => {
-    set_clock(time.parse("2027-01-05T23:00:00Z") else panic("that's a time"))
-    scenario(sign_up("ann"), sample_named("The ladder"))
-  })
-}
-
-// Returns the path of the route.
-fn enter(setter: TestClient, route: client.Route) -> Text {
-  "/routes/{enter_route(setter, route).text_at("id")}"
-}
-
-fn ask_for(setter: TestClient, path: Str, climber: Str) -> Reply {
-  setter.post("{path}/foreruns", json.object().put("climber", climber).finish())
-}
 
 fn audited(setter: TestClient, path: Str, route: client.Route, climber: Str) -> client.Forerun {
   reply = ask_for(setter, path, climber)
@@ -42,17 +23,6 @@ fn strains(made: client.Forerun) -> (Int?, Int) {
 
 fn listed(setter: TestClient, path: Str) -> List<client.Forerun> {
   json.decode_strict<List<client.Forerun>>(setter.get("{path}/foreruns").json_at("foreruns"))
-}
-
-fn left(setter: TestClient, path: Str) -> Int { setter.get("{path}/foreruns").int_at("left") }
-
-fn next_morning(setter: TestClient, path: Str) -> Reply {
-  scenarios.wait(1h)
-  wait_for_report(setter, path)
-}
-
-fn with_kinds(route: client.Route, kind: fn(client.Hold) -> Text) -> client.Route {
-  client.Route { ..route, holds: route.holds.map(it => client.Hold { ..it, kind: kind(it) }) }
 }
 
 fn spot(x: Int, y: Int) -> client.Spot { client.Spot { x, y } }
@@ -143,8 +113,6 @@ test "a forerun keeps the route that it was made on, when that's replaced" {
   })
 }
 
-fn refusal_of(reply: Reply) -> Text { "{reply.status()} {reply.text_at("error")}" }
-
 fn use_all(setter: TestClient, path: Str) {
   for number in 1..=3 {
     expect ask_for(setter, path, "greta").int_at("number") == number
@@ -179,11 +147,6 @@ fn ask_at_once(setter: TestClient, path: Str, count: Size) -> (List<Reply>, List
   replies = tasks.map_index(count, _ => ask_for(setter, path, "noor"))
   made = replies.filter(it => it.status() == 201).sorted_by(it => it.int_at("number"))
   (made, replies.filter(it => it.status() != 201).map(it => refusal_of(it)))
-}
-
-// The sample's first holds, which are quick to climb.
-fn low_route(sample: client.Route, line_size: Size = 2) -> client.Route {
-  client.Route { ..sample, holds: sample.holds[..5], line: sample.line[..line_size] }
 }
 
 test "in whatever order requests and a new route arrive, three foreruns are made and kept" {

@@ -1,7 +1,8 @@
 // Steps for the tests that run the real server.
 import json
 import random
-import server/scenarios { Reply, TestClient, anonymous, as_user, becomes_true }
+import time
+import server/scenarios { Reply, TestClient, anonymous, as_user, becomes_true, move_clock }
 import ./client
 import ./cliff
 import ./entries
@@ -42,4 +43,42 @@ pub fn whole_kit(seed: Int) -> Text {
 pub fn wait_for_report(setter: TestClient, path: Str) -> Reply {
   expect becomes_true(15m, () => setter.get(path).text_at("status") == "climbed")
   setter.get("{path}/report")
+}
+
+// `move_clock` drops any fraction of a millisecond, which would leave the clock just short.
+pub fn set_clock(to: Moment) { move_clock(Duration.from_ms(to.ms() - Clock.now().ms())) }
+
+// Runs a scene in the week of 2027-01-04, an hour before a nightfall.
+pub fn with_sample(scenario: fn(TestClient, client.Route)) {
+  with_server(() => {
+    set_clock(time.parse("2027-01-05T23:00:00Z") else panic("that's a time"))
+    scenario(sign_up("ann"), sample_named("The ladder"))
+  })
+}
+
+// Returns the path of the route.
+pub fn enter(setter: TestClient, route: client.Route) -> Text {
+  "/routes/{enter_route(setter, route).text_at("id")}"
+}
+
+pub fn ask_for(setter: TestClient, path: Str, climber: Str) -> Reply {
+  setter.post("{path}/foreruns", json.object().put("climber", climber).finish())
+}
+
+pub fn left(setter: TestClient, path: Str) -> Int { setter.get("{path}/foreruns").int_at("left") }
+
+pub fn next_morning(setter: TestClient, path: Str) -> Reply {
+  scenarios.wait(1h)
+  wait_for_report(setter, path)
+}
+
+pub fn with_kinds(route: client.Route, kind: fn(client.Hold) -> Text) -> client.Route {
+  client.Route { ..route, holds: route.holds.map(it => client.Hold { ..it, kind: kind(it) }) }
+}
+
+pub fn refusal_of(reply: Reply) -> Text { "{reply.status()} {reply.text_at("error")}" }
+
+// The sample's first holds, which are quick to climb.
+pub fn low_route(sample: client.Route, line_size: Size = 2) -> client.Route {
+  client.Route { ..sample, holds: sample.holds[..5], line: sample.line[..line_size] }
 }
