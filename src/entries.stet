@@ -1,4 +1,4 @@
-// The handlers with which a setter enters routes, and looks back at them.
+// The handlers with which a setter enters and withdraws routes, and looks back at them.
 import error
 import json { Json }
 import settings
@@ -15,6 +15,7 @@ import ./state { database, Entry, State }
 
 pub fn add_routes(edit router: http.Router<Text>) {
   router.write("PUT /routes/tonight", enter)
+  router.write("DELETE /routes/:id", withdraw)
   router.read("GET /routes", list)
   router.read("GET /routes/:id", show)
 }
@@ -151,6 +152,30 @@ fn refusal(flaw: Flaw, kit: Kit) -> error.Error {
     )
     :repeated_in_line(at) => error.new(422, "line[{at}] is already in the line", code: "bad_line")
   }
+}
+
+fn withdraw(caller: SignedIn<Text>, request: Request, id: Str) -> Response {
+  database.write(request, caller, (state, tx) => {
+    remove_waiting(edit state, tx, id)
+    http.empty(204)
+  })
+}
+
+// Someone else's route gets 404, as if it didn't exist.
+fn remove_waiting(edit state: State, tx: Tx, id: Str) {
+  viewer = access.writer_for(tx)
+  entry = error.found(access.entry(state, viewer, id))
+  if not entry.can_change(tx.now) { fail error.conflict("night has fallen", code: "too_late") }
+
+  // Its foreruns go with it, but still count toward the night's three.
+  made = access.foreruns(state, viewer, id).size
+  if made > 0 {
+    count = access.withdrawn_foreruns(state, viewer, entry.nightfall) + made
+    state.withdrawn_foreruns.put((tx.user_id, entry.nightfall), Private(tx.user_id, count))
+  }
+
+  state.foreruns.remove(viewer.key(id))
+  state.entries.remove(viewer.key(id))
 }
 
 data EntriesView { routes: List<EntryView>, next: Text? }

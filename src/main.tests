@@ -546,6 +546,7 @@ fn set_up_setter(name: Str) -> Customer {
   wait(60s)
   _ = wait_for_report(owner, path)
   expect owner.get("{path}/climbs/pia").status() == 200
+  expect owner.delete(enter_ladder(owner, name)).status() == 204
   waiting = owner.put("/routes/tonight", one_hold_at(80, 170).replace("Arete", name)).text_at("id")
   expect owner.post("/routes/{waiting}/foreruns", `{"climber": "pia"}`).status() == 201
   Customer { people: [owner], leavers: [(spare, spare.new_request("POST", "/logout", ""))] }
@@ -607,6 +608,7 @@ test "a rival can't tell where a climbed route's holds are" with scenarios {
     wait(2m)
     expect bo.get("/weeks/current/standings").int_at("standings.size") == 2
     path = "/routes/{entered.text_at("id")}"
+    expect [path, own].map(it => bo.delete(it).status()) == [404, 409]
     worlds.also_get(["{path}/climbs/pia", "{own}/climbs/pia", "/weeks/current/standings?limit=1"])
   })
 }

@@ -1,0 +1,146 @@
+// These tests run the real server, and withdraw routes from it.
+import tasks
+import time
+import server/scenarios { Reply, TestClient, anonymous, kill, move_clock, start, wait }
+import ./client
+import ./scenes {
+  ask_for, enter, next_morning, refusal_of, set_clock, sign_up, wait_for_report, with_kinds,
+  with_sample,
+}
+
+with scenarios
+
+fn slopers(sample: client.Route) -> client.Route {
+  with_kinds(sample, it => if it.kind == "jug" { "sloper" } else { it.kind })
+}
+
+fn paths_of(setter: TestClient) -> List<Text> {
+  list = setter.get("/routes")
+  List.filled_by(list.int_at("routes.size"), i => "/routes/{list.text_at("routes.{i}.id")}")
+}
+
+fn standings_for(reader: TestClient) -> List<Text> {
+  list = reader.get("/weeks/current/standings")
+  List.filled_by(list.int_at("standings.size"), i => {
+    row = "standings.{i}"
+    "{list.text_at("{row}.setter")} {list.text_at("{row}.route")} {list.int_at("{row}.points")}"
+  })
+}
+
+fn nightfall_of(setter: TestClient, path: Str) -> Moment {
+  time.parse(setter.get(path).text_at("nightfall")) else panic("that's a time")
+}
+
+const unknown_path = "/routes/0664a2bded93186f7a0a43f75a9734de"
+
+// Every request that names a route.
+fn ask_everything(setter: TestClient, path: Str) -> List<Reply> {
+  pages = ["", "/report", "/climbs/pia", "/picture", "/foreruns"]
+  pages.map(page => setter.get("{path}{page}"))
+    + [ask_for(setter, path, "pia"), setter.delete(path)]
+}
+
+fn expect_unknown(setter: TestClient, path: Str) {
+  replies = ask_everything(setter, path)
+  expect replies.all(it => it.status() == 404)
+  expect replies.map(it => it.body) == ask_everything(setter, unknown_path).map(it => it.body)
+}
+
+test "a withdrawn route is gone, and isn't climbed" {
+  with_sample((ann, sample) => {
+    path = enter(ann, sample)
+    withdrawn = ann.delete(path)
+    expect withdrawn.status() == 204 and withdrawn.body == ""
+    expect paths_of(ann).is_empty()
+    expect_unknown(ann, path)
+
+    wait(2h)
+    expect paths_of(ann).is_empty() and standings_for(ann).is_empty()
+    expect_unknown(ann, path)
+  })
+}
+
+test "a route that's entered after a withdrawal is a new one" {
+  with_sample((ann, sample) => {
+    first = enter(ann, client.Route { ..sample, name: "First" })
+    expect ann.delete(first).status() == 204
+    second = enter(ann, client.Route { ..slopers(sample), name: "Second" })
+    expect second != first and paths_of(ann) == [second]
+
+    report = next_morning(ann, second)
+    expect report.int_at("grade") == 9 and report.int_at("points") == 363
+    expect standings_for(ann) == ["ann Second 363"]
+    expect_unknown(ann, first)
+  })
+}
+
+test "a setter may withdraw and enter as often as they like" {
+  with_sample((ann, sample) => {
+    var paths = Set<Text>()
+    for _ in 0..20 {
+      path = enter(ann, sample)
+      expect ann.delete(path).status() == 204
+      paths.add(path)
+    }
+
+    expect paths.size == 20 and paths_of(ann).is_empty()
+  })
+}
+
+test "a withdrawal leaves earlier routes, reports and standings as they were" {
+  with_sample((ann, sample) => {
+    climbed = enter(ann, sample)
+    report = next_morning(ann, climbed)
+    expect report.int_at("points") == 83
+    expect ann.delete(enter(ann, slopers(sample))).status() == 204
+
+    wait(25h)
+    expect paths_of(ann) == [climbed] and ann.get("{climbed}/report").body == report.body
+    expect standings_for(ann) == ["ann The ladder 83"]
+  })
+}
+
+test "from the moment of nightfall it's too late to withdraw, even if the clock is set back" {
+  with_sample((ann, sample) => {
+    path = enter(ann, sample)
+    set_clock(nightfall_of(ann, path))
+    expect refusal_of(ann.delete(path)) == "409 too_late"
+    expect ann.get(path).text_at("status") == "waiting"  // The climbers haven't set out yet.
+
+    report = wait_for_report(ann, path)
+    expect report.int_at("grade") == 4 and report.int_at("points") == 83
+    expect refusal_of(ann.delete(path)) == "409 too_late"
+    move_clock(-30m)
+    expect refusal_of(ann.delete(path)) == "409 too_late"
+    expect ann.get("{path}/report").body == report.body
+  })
+}
+
+test "only its setter can withdraw a route" {
+  with_sample((ann, sample) => {
+    (path, bo) = (enter(ann, sample), sign_up("bo"))
+    entered = ann.get(path)
+    expect_unknown(bo, path)
+    expect [path, unknown_path].all(it => anonymous().delete(it).status() == 401)
+    expect ann.delete("/routes/tonight").status() == 404
+    expect ann.get(path).body == entered.body and entered.text_at("status") == "waiting"
+
+    expect next_morning(ann, path).int_at("points") == 83
+    expect_unknown(bo, path)
+  })
+}
+
+test "one of ten withdrawals at once succeeds, and it outlasts a restart" {
+  with_sample((ann, sample) => {
+    bo = sign_up("bo")
+    (anns, bos) = (enter(ann, sample), enter(bo, sample))
+    statuses = tasks.map_index(10, _ => ann.delete(anns).status())
+    expect statuses.count(it => it == 204) == 1 and statuses.count(it => it == 404) == 9
+
+    kill()
+    wait(2h)
+    start([])
+    expect wait_for_report(bo, bos).int_at("points") == 83
+    expect paths_of(ann).is_empty() and standings_for(ann) == ["bo The ladder 83"]
+  })
+}
