@@ -1,11 +1,11 @@
 // These tests run the real server, and withdraw routes from it.
 import tasks
 import time
-import server/scenarios { Reply, TestClient, anonymous, kill, move_clock, start, wait }
+import server/scenarios { Reply, TestClient, anonymous, kill, move_clock, power_loss, start, wait }
 import ./client
 import ./scenes {
-  ask_for, enter, next_morning, refusal_of, set_clock, sign_up, wait_for_report, with_kinds,
-  with_sample,
+  ask_for, enter, left, low_route, next_morning, refusal_of, set_clock, sign_up, wait_for_report,
+  with_kinds, with_sample,
 }
 
 with scenarios
@@ -142,5 +142,89 @@ test "one of ten withdrawals at once succeeds, and it outlasts a restart" {
     start([])
     expect wait_for_report(bo, bos).int_at("points") == 83
     expect paths_of(ann).is_empty() and standings_for(ann) == ["bo The ladder 83"]
+  })
+}
+
+test "a withdrawn route's foreruns go with it, but still count for that night" {
+  with_sample((ann, sample) => {
+    (route, bo) = (low_route(sample), sign_up("bo"))
+    for had in 0..3 {
+      path = enter(ann, route)
+      expect ann.get("{path}/foreruns").body == "\{\"foreruns\":[],\"left\":{3 - had}}"
+      expect ask_for(ann, path, "pia").int_at("number") == 1 and left(ann, path) == 2 - had
+      expect ann.delete(path).status() == 204
+      expect_unknown(ann, path)
+    }
+
+    // Nor do they come back with a restart, or the withdrawal of a route that had none.
+    expect ann.delete(enter(ann, route)).status() == 204
+    kill()
+    start([])
+    last = enter(ann, route)
+    expect refusal_of(ask_for(ann, last, "pia")) == "409 no_foreruns_left" and left(ann, last) == 0
+    expect left(bo, enter(bo, route)) == 3
+
+    _ = next_morning(ann, last)
+    expect left(ann, enter(ann, route)) == 3
+  })
+}
+
+test "in whatever order foreruns and a withdrawal arrive, just those that were sent count" {
+  set_time_limit(5m)
+  with_sample((ann, sample) => {
+    path = enter(ann, low_route(sample))
+    (asked, withdrawn) = simulate(only: [], () => {
+      tasks.all(
+        () => tasks.map_index(3, _ => ask_for(ann, path, "pia").status()),
+        () => {
+          _ = ask_for(ann, unknown_path, "pia")  // This gives the foreruns a head start.
+          ann.delete(path).status()
+        },
+      )
+    })
+
+    expect withdrawn == 204 and asked.all(it => it is 201 | 404)
+    expect left(ann, enter(ann, low_route(sample))) == 3 - asked.count(it => it == 201)
+    expect_unknown(ann, path)
+  })
+}
+
+test "a withdrawal that races the night either takes the route away or leaves it to be climbed" {
+  set_time_limit(5m)
+  early = each(0ms, 1ms, 20ms)
+  with_sample((ann, sample) => {
+    path = enter(ann, low_route(sample))
+    wait(nightfall_of(ann, path) - Clock.now() - early)
+    reply = simulate(only: [], () => ann.delete(path))
+    wait(15m)
+    if reply.status() == 204 {
+      expect paths_of(ann).is_empty() and standings_for(ann).is_empty()
+    } else {
+      expect refusal_of(reply) == "409 too_late" and standings_for(ann) == ["ann The ladder 0"]
+    }
+  })
+}
+
+// This runs many times, with a crash, a power loss or a bad disk at each write in turn.
+test "whatever fails, a withdrawal is whole or isn't made, and an acknowledged one is kept" {
+  set_time_limit(5m)
+  with_sample((ann, sample) => {
+    path = enter(ann, low_route(sample))
+    expect ask_for(ann, path, "pia").status() == 201
+    reply = simulate(() => ann.delete(path))
+    power_loss()
+    start([])
+    is_gone = paths_of(ann).is_empty()
+    if reply.end is :status(204) { expect is_gone }
+    if is_gone {
+      expect_unknown(ann, path)
+      next = enter(ann, client.Route { ..low_route(sample), name: "Next" })
+      expect left(ann, next) == 2
+      _ = next_morning(ann, next)
+      expect paths_of(ann) == [next] and standings_for(ann) == ["ann Next 0"]
+    } else {
+      expect ann.get("{path}/foreruns").int_at("foreruns.size") == 1 and left(ann, path) == 2
+      expect next_morning(ann, path).status() == 200
+    }
   })
 }
