@@ -52,10 +52,14 @@ fn ask(caller: SignedIn<Text>, request: Request, id: Str, body: Later<NewForerun
 fn climb_and_save(caller: SignedIn<Text>, request: Request, id: Str, climber: Climber) -> Response {
   // A refusal waits for the change too, so that a repeat under an idempotency key gets its reply.
   attempt = Attempt.made(send_up(caller, request, id, climber)) catch refusal { :refused(refusal) }
-  database.write(request, caller, (state, tx) => match attempt {
+  response = database.write(request, caller, (state, tx) => match attempt {
     :made(trial) => http.json_of(201, save(edit state, tx, id, trial))
     :refused(refusal) => fail refusal
   })
+
+  // But a repeat mustn't show a forerun whose route has since been withdrawn.
+  if attempt is :refused(refusal) and refusal.status == 404 { fail refusal }
+  response
 }
 
 type Attempt = made(Trial) | refused(error.Error)

@@ -228,3 +228,21 @@ test "whatever fails, a withdrawal is whole or isn't made, and an acknowledged o
     }
   })
 }
+
+test "a repeat under an idempotency key doesn't bring a withdrawn route or its foreruns back" {
+  with_sample((ann, sample) => {
+    route = low_route(sample)
+    entering = ann.with_header("idempotency-key", "enter")
+    asking = ann.with_header("idempotency-key", "ask")
+    withdrawing = ann.with_header("idempotency-key", "withdraw")
+    path = enter(entering, route)
+    expect ask_for(asking, path, "pia").status() == 201
+    expect withdrawing.delete(path).status() == 204
+
+    expect withdrawing.delete(path).status() == 204
+    expect enter(entering, route) == path and paths_of(ann).is_empty()
+    again = ask_for(asking, path, "pia")
+    expect again.status() == 404 and again.body == ask_for(ann, unknown_path, "pia").body
+    expect not again.contains("x-partly-done") and left(ann, enter(ann, route)) == 2
+  })
+}
