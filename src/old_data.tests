@@ -3,6 +3,7 @@
 import time
 import server/scenarios { as_user, becomes_true, hour, kill, move_clock, start, wait }
 import ./main
+import ./scenes { enter, left, refusal_of, sample_named }
 
 const old_files = embed "../test/old_data/"
 const old_routes: Str = embed "../test/old_replies/routes.json"
@@ -14,11 +15,15 @@ const old_token = "s_6c6cdc08f99dbc2a7ade9b4bc5c46a97"
 // Starts this build on that data, eleven hours before nightfall. Bo has a climbed route that's
 // named "a\u{0}b", and a waiting one that's named " ".
 fn with_old_data(scenario: fn(scenarios.TestClient)) {
+  with_data(old_files, old_token, "2027-01-09T13:00:00Z", scenario)
+}
+
+fn with_data(files: [(Str, [u8])], token: Str, now: Str, scenario: fn(scenarios.TestClient)) {
   scenarios.run(main.main, autostart: false, () => {
-    for (name, contents) in old_files { scenarios.write_file("data/{name}", contents) }
-    move_clock((time.parse("2027-01-09T13:00:00Z") else panic("that's a time")) - Clock.now())
+    for (name, contents) in files { scenarios.write_file("data/{name}", contents) }
+    move_clock((time.parse(now) else panic("that's a time")) - Clock.now())
     start([])
-    scenario(as_user("bo").with_header("authorization", "Bearer {old_token}"))
+    scenario(as_user("bo").with_header("authorization", "Bearer {token}"))
   })
 }
 
@@ -63,5 +68,31 @@ test "an old report has no line grade, but a route that was waiting can be forer
     expect becomes_true(15m, () => bo.get(waiting).text_at("status") == "climbed")
     expect bo.get("{waiting}/report").int_at("line_grade") == 4
     expect bo.get("{climbed}/report").body == old_report
+  })
+}
+
+// test/before_withdrawals has the same from the last release that had no withdrawals. Bo has a
+// climbed route, and a waiting one that has had a forerun.
+const later_files = embed "../test/before_withdrawals/data/"
+const later_routes: Str = embed "../test/before_withdrawals/routes.json"
+const later_report: Str = embed "../test/before_withdrawals/report.json"
+const later_token = "s_a9ad502c66c06d5f3cd251e562cb67c3"
+
+test "a route that an earlier release left waiting can be withdrawn" with scenarios {
+  with_data(later_files, later_token, "2027-01-09T14:00:00Z", bo => {
+    routes = bo.get("/routes")
+    expect routes.body == later_routes
+    (waiting, climbed) =
+      ("/routes/{routes.text_at("routes.0.id")}", "/routes/{routes.text_at("routes.1.id")}")
+    expect refusal_of(bo.delete(climbed)) == "409 too_late"
+    expect bo.delete(waiting).status() == 204
+
+    // The forerun that he had under that release still counts.
+    next = enter(bo, sample_named("Next"))
+    expect left(bo, next) == 2 and bo.delete(next).status() == 204
+
+    wait(11 * hour)
+    expect bo.get("/routes").json_at("routes") == "[{routes.json_at("routes.1")}]"
+    expect bo.get("{climbed}/report").body == later_report
   })
 }

@@ -1,0 +1,2 @@
+
+2795087462 36129 14 3 34317
