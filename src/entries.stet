@@ -163,6 +163,23 @@ fn withdraw(caller: SignedIn<Text>, request: Request, id: Str) -> Response {
 
 // Someone else's route gets 404, as if it didn't exist.
 fn remove_waiting(edit state: State, tx: Tx, id: Str) {
+  claim succeeds
+    == ((old state).entries.row((tx.user_id, id))?.read(private_rows.read_as(tx.user_id))
+        is some(own)
+      and tx.now < own.nightfall
+      and own.progress is :waiting)
+
+  claim if fails { identical(state, old state) }
+  claim if succeeds {
+    state.entries.row((tx.user_id, id)) is none and state.foreruns.row((tx.user_id, id)) is none
+  }
+
+  // No other route is touched, and nothing that any route has earned.
+  claim state.entries.differs_only_at(old state.entries, (tx.user_id, id))
+  claim state.foreruns.differs_only_at(old state.foreruns, (tx.user_id, id))
+  claim identical(state.reports, old state.reports)
+  claim identical(state.standings, old state.standings)
+
   viewer = access.writer_for(tx)
   entry = error.found(access.entry(state, viewer, id))
   if not entry.can_change(tx.now) { fail error.conflict("night has fallen", code: "too_late") }
