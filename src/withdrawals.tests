@@ -246,3 +246,16 @@ test "a repeat under an idempotency key doesn't bring a withdrawn route or its f
     expect not again.contains("x-partly-done") and left(ann, enter(ann, route)) == 2
   })
 }
+
+test "a withdrawal that a full disk refuses changes nothing" {
+  with_sample((ann, sample) => {
+    path = enter(ann, low_route(sample))
+    expect ask_for(ann, path, "pia").status() == 201
+    before = ann.get("{path}/foreruns").body
+    scenarios.set_disk_fault(:full)
+    expect ann.delete(path).status() == 507
+    scenarios.set_disk_fault(:ok)
+    expect ann.get("{path}/foreruns").body == before
+    expect next_morning(ann, path).status() == 200
+  })
+}

@@ -1,6 +1,6 @@
 #!/usr/bin/env python3
 """Runs the built server through one night of the slowest routes, with a crash in the middle.
-Then it sends a burst of requests to forerun one.
+Then it sends a burst of requests to forerun one, and another to withdraw it.
 
 A route is slowest when the whole kit is packed into one cluster, which has the most stances.
 """
@@ -34,7 +34,7 @@ def call(method, path, body=None, token=None):
         reply = urllib.request.urlopen(request, timeout=30)
     except urllib.error.HTTPError as refusal:
         reply = refusal
-    return reply.status, json.load(reply)
+    return reply.status, None if reply.status == 204 else json.load(reply)
 
 
 def gap(a, b):
@@ -72,11 +72,14 @@ def wait_until_past(path, token, statuses):
         time.sleep(0.05)
 
 
-def check_burst_of_foreruns(token):
+def keep_clear_of_midnight():
     until_midnight = DAY - time.time() % DAY
     if until_midnight < 30:
         time.sleep(until_midnight + 1)
-    path = f"{enter_cluster(token)}/foreruns"
+
+
+def check_burst_of_foreruns(route, token):
+    path = f"{route}/foreruns"
     with ThreadPoolExecutor(200) as pool:
         replies = list(pool.map(lambda _: call("POST", path, {"climber": "solveig"}, token), range(200)))
     made = sorted((body for status, body in replies if status == 201), key=lambda it: it["number"])
@@ -84,6 +87,14 @@ def check_burst_of_foreruns(token):
     assert refusals == [(409, "no_foreruns_left")] * 197, set(refusals)
     assert [(it["number"], it["is_ascent"]) for it in made] == [(1, False), (2, False), (3, False)]
     assert call("GET", path, token=token)[1] == {"foreruns": made, "left": 0}
+
+
+def check_burst_of_withdrawals(route, token):
+    with ThreadPoolExecutor(200) as pool:
+        statuses = list(pool.map(lambda _: call("DELETE", route, token=token)[0], range(200)))
+    assert sorted(statuses) == [204] + [404] * 199, set(statuses)
+    assert call("GET", "/routes", token=token)[1]["routes"] == []
+    assert call("GET", f"{enter_cluster(token)}/foreruns", token=token)[1] == {"foreruns": [], "left": 0}
 
 
 server = start()
@@ -113,7 +124,11 @@ try:
     server = start(DAY)
     assert reports == [call("GET", f"{path}/report", token=token)[1] for path, token in entries]
 
-    check_burst_of_foreruns(call("POST", "/join", {**logins[0], "name": "ann"})[1]["token"])
+    ann = call("POST", "/join", {**logins[0], "name": "ann"})[1]["token"]
+    keep_clear_of_midnight()
+    route = enter_cluster(ann)
+    check_burst_of_foreruns(route, ann)
+    check_burst_of_withdrawals(route, ann)
 finally:
     server.kill()
     server.wait()
