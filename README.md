@@ -31,6 +31,7 @@ This signs up, enters the week's sample route with its jugs changed to edges, ha
 | `GET /weeks/:week/picture`, `/sample` | The face as SVG, and a plain route up it to start from |
 | **With a token** | |
 | `PUT /routes/tonight` | Enters or replaces your route for the coming night: `{week, name, holds: [{x, y, kind}], line: [{x, y}]}` |
+| `DELETE /routes/:id` | Withdraws your waiting route, and answers 204 |
 | `GET /routes`, `GET /routes/:id` | Your routes, each `waiting`, `climbing` or `climbed` |
 | `POST /routes/:id/foreruns` | Has the `{climber}` try your waiting route now, keeping to your line. You have three for each night |
 | `GET /routes/:id/foreruns` | That route's `foreruns`, oldest first, and how many are `left` |
@@ -72,6 +73,8 @@ Any other name is kept exactly as it was sent, in any script, with its emoji and
 
 **Foreruns.** A forerun keeps to the line. It has a replay's fields, its `number`, and the `holds` and `line` that she tried. If she finished, it has a `grade` and a `hardest_move`. If not, `next_hold` is the first hold of the line that she didn't take, or else the finish. `stopped_by` is then `stamina` if she'd get further with unlimited stamina, else `strength` if she would with unlimited strength as well, and else `reach`. The first of these refusals applies: 400 `bad_request` for a body that can't be read or an unknown climber, 404 for a route that isn't yours, 409 `too_late` from its nightfall, and 409 `no_foreruns_left`.
 
+**Withdrawing.** Until its nightfall you can withdraw your route. It's then gone, with its foreruns: its id gets 404, it isn't climbed, and it earns no report or standing. You may enter another for that night, which has a new id, and withdraw that too. The foreruns that you've had still count toward the night's three. The first of these refusals applies: 404 for a route that isn't yours, and 409 `too_late` from its nightfall.
+
 **Scoring.** The requested grade earns 300 points, one grade off 200, and two off 100. Each ascent adds 10, and up to 10 more as the holds that her hands took match your line. A route that nobody gets up has no grade and no points.
 
 ## What's proved, and what isn't
@@ -96,12 +99,15 @@ The numbers in brackets are those of the rules in NOTES.md.
 - No request or job can add a route, or change its name, holds or line, unless its name passes the check. A name that passes has no control character or line break, and isn't all white space. The rest of the rule for names is only tested. [8]
 - Once a week's face is saved, that's the one that the store gives out, and no handler can invent its own.
 
+**Proved about withdrawing**
+- A withdrawal is allowed just when the route is yours, is waiting, and its nightfall hasn't come. It then removes that route and its foreruns, and changes no other route or forerun, and no report or standing. One that's refused changes nothing. This is about the function that the handler runs in the store's change. [14, 15]
+
 **Proved of every request and job**
-- None changes a route after its nightfall, a saved report or a saved week's face, or one setter's rows on behalf of another. A climbed route stays climbed. A route is removed only once its setter's account is gone, and a report or a standing only with the routes. The job that removes them checks for the account on every call. [6, 7]
+- None changes a route after its nightfall, a saved report or a saved week's face, or one setter's rows on behalf of another. A climbed route stays climbed. A route is removed only while it's waiting and before its nightfall, or once its setter's account is gone. A report goes only with its route, and a standing only with all of its setter's routes. The job that removes a leaver's rows checks for the account on every call. [6, 7, 15]
 - A route is added only to the current week, and for a night that's at most a day away.
-- A route becomes climbed just when its report is saved, and has that report's grade. [6]
+- A report is saved only for a route that's there. A route becomes climbed just when its report is saved, and has that report's grade. [6, 14]
 - A setter's standing has the route's name, the grade and the points of one of their reports for that week, and never gets worse. No new report is better than it, and of two that tie, it has the earlier.
-- A route never has more than three foreruns. One is added only before the route's nightfall, by its setter, and in a change that touches no route, report or standing. None is changed, and none is removed while its route remains. The store's unique index gives a setter one route for a night. [11, 12, 13]
+- A forerun is never added if its route's, together with those that went with that night's withdrawn routes, would then be more than three. One is added only before the route's nightfall, by its setter, and in a change that touches no route, report or standing. None is changed, and none is removed while its route remains. The store's unique index gives a setter one route for a night. [11, 12, 13]
 - A saved route, report or forerun is opened only as its setter, by the night's climbers, or by the store's own rules and indexes. The standings show every setter a route's name, grade and points. Their `next` also holds the last row's account id and night. [7]
 - What's found when you ask for one route, or for its report, replay, picture or foreruns, doesn't depend on any rival's routes, reports or foreruns, and nor does a refusal. This trusts the handlers to pass the real caller. [7, 13]
 
@@ -116,11 +122,12 @@ The proofs about saved data take the store's library on trust. They cover each c
 - That no easier way exists than the one she finds. The search is compared with a slow, plain one on small random faces, and on eleven real weeks' faces with a whole kit. [3]
 - That no way along the line goes further or is easier than hers, and that `stopped_by` names what she lacked. Both are compared with plain searches on small random faces, and the first on ten real weeks' too.
 - That a forerun is made on the route that you'd entered and by the climber that you named, that you do get all three, that each refusal has its code, and that they outlast crashes and go with your account. [11, 12]
+- That a withdrawal's refusals have their codes, that a withdrawn route's id is never used again, and that the route stays gone and out of the standings despite crashes, a failing disk and requests that race with it. [14, 15]
 - That the formula for strain is the one above, that she fits the start, the holds on either side of a shortcut, a new report's points, and the ranks, order and setters' names in the standings.
 - That the handlers send what the proved functions make, and that the pictures show it. A client with none of the server's code replays each climb, works out each strain, the report and the picture's marks from the moves, and compares them. Five nights of standings are compared with a plain list.
 - That sign-in keeps setters apart, and that the list of routes, the standings and the writes tell a rival nothing more. Nothing checks how long a reply takes. [7, 13]
 - That a name with a direction control, or one that's blank but for its direction marks, is refused, and that an allowed name is accepted and kept as it was sent. The check is compared with Unicode's tables for every character. [8]
-- That a refused entry leaves tonight's route as it was, and that data from before names were checked opens unchanged, can be forerun and is climbed. [9, 10]
+- That a refused entry leaves tonight's route as it was, and that data from before names were checked opens unchanged, can be forerun and is climbed. That a route which the last release without withdrawals left waiting can be withdrawn. [9, 10]
 - That an allowed route is accepted over HTTP, that the samples for 2027 can be climbed, that no route is climbed before its nightfall, and that every entered route gets its report despite crashes and a failing disk. [6]
 
 A route takes about 0.1 s to climb. The slowest that was found, with the whole kit in one cluster, takes under 4 s, and the server about 30 MB. A forerun takes about 10 ms, and the slowest about 1 s. Four are made at a time, and other requests for one wait their turn.
