@@ -79,20 +79,22 @@ Any other name is kept exactly as it was sent, in any script, with its emoji and
 
 ## What's proved, and what isn't
 
-The numbers in brackets are those of the rules in NOTES.md.
+The numbers in brackets are those of the rules in NOTES.md. Two gaps apply throughout:
+- Each climb is checked against the rules of climbing as it's made. That it's the easiest, or that she gets up whenever there's a way, is only tested.
+- The proofs about replies cover the values that go into them. That a request passes on the right setter and route, and sends those values as JSON, is only tested.
 
 **Proved about a report**
 - An ascent is a climb that ends with both hands on the finish. Its hardest move is one of greatest strain, and its grade comes from that. The route's grade is the lowest of its ascents'. [2, 3]
-- Your line makes no difference to anyone's moves, or to the grade. The wall that they climb has your holds and the face's own, and no others. No move that keeps to the rules of climbing is refused. [3]
+- Your line makes no difference to the moves in a report, or to its `grade`. The climbers are given all of your holds and the face's own, and no others. The check on a single move passes any that keeps to the rules of climbing, but that the search tries them all is only tested. [3]
 - The holds that an ascent's shortcuts list as skipped are exactly those of your line that her hands never took. [4]
-- The report and the replays that are made for you have the saved values in every field, and leave out no climber or move. A route shows its saved holds, line, status and grade, and a row of the standings its saved names, grade and points. These proofs stop at the record that becomes the JSON. [2, 4]
+- The report and the replays that are made for you have the saved values in every field, and leave out no climber or move. A route shows its saved holds, line, status and grade, and a row of the standings its saved names, grade and points. [2, 4]
 - A report shows the points that were saved with it. One from the first release, which saved none, shows those of that release's scoring. [6]
 
 **Proved about foreruns and the line**
 - A forerun's grade and hardest move come from its moves, as an ascent's do. It has a `next_hold` and a `stopped_by` just when she didn't finish, and `next_hold` is the first hold of the line that her hands didn't take, or else the finish. [11]
 - A climb that keeps to the line, and gets a hand to the finish, has taken every hold of the line. [11]
 - A new report's `line_strain` is the greatest strain of that climber's climb along the line, and is null just when that doesn't finish. Its `line_grade` is the lowest grade of those strains.
-- The list of foreruns shows each one's saved name, holds, line and moves, in order, and how many are left. The proof stops at the record that becomes the JSON. [11]
+- The list of foreruns shows each one's saved name, holds, line and moves, in order, and how many are left. [11]
 
 **Proved about setting**
 - A route passes the check just when it keeps to the kit, stays off weak rock, keeps its spacing and has a valid line. No request or job can save one that hasn't passed. [5]
@@ -100,16 +102,18 @@ The numbers in brackets are those of the rules in NOTES.md.
 - Once a week's face is saved, that's the one that the store gives out, and no handler can invent its own.
 
 **Proved about withdrawing**
-- A withdrawal is allowed just when the route is yours, is waiting, and its nightfall hasn't come. It then removes that route and its foreruns, and changes no other route or forerun, and no report or standing. One that's refused changes nothing. This is about the function that the handler runs in the store's change. [14, 15]
+- A withdrawal is allowed just when the route is yours, is waiting, and its nightfall hasn't come. It then removes that route and its foreruns, and changes no other route or forerun, and no report or standing. One that's refused changes nothing. That `DELETE /routes/:id` makes this withdrawal is only tested. [14, 15]
 
 **Proved of every request and job**
-- None changes a route after its nightfall, a saved report or a saved week's face, or one setter's rows on behalf of another. A climbed route stays climbed. A route is removed only while it's waiting and before its nightfall, or once its setter's account is gone. A report goes only with its route, and a standing only with all of its setter's routes. The job that removes a leaver's rows checks for the account on every call. [6, 7, 15]
+- A route's name, holds and line never change after its nightfall, and a climbed route stays climbed. A saved report or week's face never changes. Nothing that's done for one setter changes another's routes, foreruns, reports or points. [6, 7]
+- A route is removed only while it's waiting and before its nightfall, or once its setter's account is gone. A report goes only with its route, and a standing only with all of its setter's routes. The job that clears up after a deleted account checks on every call that it's gone. [6, 15]
 - A route is added only to the current week, and for a night that's at most a day away.
 - A report is saved only for a route that's there. A route becomes climbed just when its report is saved, and has that report's grade. [6, 14]
 - A setter's standing has the route's name, the grade and the points of one of their reports for that week, and never gets worse. No new report is better than it, and of two that tie, it has the earlier.
-- A forerun is never added if its route's, together with those that went with that night's withdrawn routes, would then be more than three. One is added only before the route's nightfall, by its setter, and in a change that touches no route, report or standing. None is changed, and none is removed while its route remains. The store's unique index gives a setter one route for a night. [11, 12, 13]
-- A saved route, report or forerun is opened only as its setter, by the night's climbers, or by the store's own rules and indexes. The standings show every setter a route's name, grade and points. Their `next` also holds the last row's account id and night. [7]
-- What's found when you ask for one route, or for its report, replay, picture or foreruns, doesn't depend on any rival's routes, reports or foreruns, and nor does a refusal. This trusts the handlers to pass the real caller. [7, 13]
+- An account has at most three foreruns saved for a night, counting those of withdrawn routes. This trusts the store to keep it to one route for a night. It doesn't limit how much climbing a setter can make the server do. [12]
+- A forerun is saved only for your own route, before its nightfall, and changes no route, report or standing. It never changes, and goes only with its route. [11, 13]
+- A saved route, report or forerun is opened only as its setter, by the night's climbers, or by the store's own rules and indexes. The standings aren't private: they show every setter your name, and your best route's name, grade and points. Their `next` also holds the last row's account id and night. [7]
+- When you read one route, or its report, replay, picture or list of foreruns, what's found or refused doesn't depend on any rival's routes, reports or foreruns. Asking for a new forerun isn't covered: it waits behind rivals' requests, and is refused if night falls meanwhile. [7, 13]
 
 The proofs about saved data take the store's library on trust. They cover each change, and don't look again at rows that an earlier release saved. No proof says that a call returns, so none rules out a panic.
 
@@ -119,7 +123,7 @@ The proofs about saved data take the store's library on trust. They cover each c
 - A climb along the line is replayed in the same way, and each move of a hand is checked against the line. Before a forerun is saved, the face that she climbed is compared with the week's. With those checks, it's proved that every forerun that's saved keeps to the rules of climbing and to the line that's saved with it, on the holds that are saved with it. [11]
 
 **Only tested**
-- That no easier way exists than the one she finds. The search is compared with a slow, plain one on small random faces, and on eleven real weeks' faces with a whole kit. [3]
+- That no higher or easier way exists than the one she finds. The search is compared with a slow, plain one on small random faces, and on eleven real weeks' faces with a whole kit. [3]
 - That no way along the line goes further or is easier than hers, and that `stopped_by` names what she lacked. Both are compared with plain searches on small random faces, and the first on ten real weeks' too.
 - That a forerun is made on the route that you'd entered and by the climber that you named, that you do get all three, that each refusal has its code, and that they outlast crashes and go with your account. [11, 12]
 - That a withdrawal's refusals have their codes, that a withdrawn route's id is never used again, and that the route stays gone and out of the standings despite crashes, a failing disk and requests that race with it. [14, 15]
