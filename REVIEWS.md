@@ -34,3 +34,25 @@ These are all as README.md or NOTES.md says, but could hurt a setter.
 - Each data file cut short. The server either had everything or refused to start.
 
 Not tried: a week's end, a full disk, or an earlier release's data, which the project's tests cover.
+
+## 2027-01-09, of c63be45
+
+**No new bug was found.** This review looked where the one above didn't. The code hasn't changed since, so that one's bug is still open.
+
+### For the owner to decide
+- **For ten minutes after joining or logging in, `DELETE /me` accepts a wrong password.** Nine minutes in, `{"password": "not my password"}` got 204, which deletes all of the setter's routes and standings. Eleven minutes in, it got 403 `bad_password`, as did a request with no body. The grace is deliberate, but neither README.md nor NOTES.md says that this request ever takes a password.
+- **A clock that's wrongly ahead costs a setter the rest of that day.** Her waiting route is climbed at once. When the clock is put right, another entry for that night gets 409 `too_late`. That keeps rule 6, and the next night is as usual.
+
+### What was tried
+All of it was on the built server, with its clock shifted where a case needed that.
+- **A week's end,** which was also a year's, with eight setters entering 23,000 times across midnight. Each night had the last route that was accepted for it, in the right week, and three foreruns. Also 40 days' downtime, and a change of `NIGHT_SECONDS` while routes were waiting.
+- **Earlier releases' data,** written by builds of 3565e7f, b447b64, a1f86b9 and bc5987c, and upgraded both in turn and directly, after a kill. Routes, reports, replays, pictures and foreruns were the same byte for byte, waiting routes were climbed, and the standings agreed with the reports. Each old build refused the new data.
+- **A disk that refused writes as full, across a nightfall.** An entry, a forerun and a withdrawal got 507 and changed nothing. Every route was climbed once there was room.
+- **The data folder** reached through a link, opened by a second server, and replaced while in use, and its files removed or with a bit flipped. The server gave the right reply or an error, or refused to start.
+- **590 setters on one night,** with 1,770 foreruns. A tenth of them left during the climbing, and the server was killed. The rest got their reports, and their ranks were right in pages of 1, 7 and 200. 3,000 altered cursors got no error, and no more rows than the caller had a right to.
+- **Ten years of one setter's daily routes and foreruns.** They were listed in order, and her leaving took 2 s, for which other writes waited.
+- **1,140 clusters, evolved to be slow,** on the four most crowded faces of the next ten years. The slowest took 3.8 s. The server reached 44 MB, where README.md says about 30.
+- **Slow foreruns** during a flood of reads, 60 at once, after a hang-up, and beside a setter who kept withdrawing while hers climbed. She can do that without limit, but a rival's still took under a second.
+- The sample of every week for the next 200 years, which all keep to the kit, the spacing and sound rock. Also logging out, account names that differ in case or accents, names that XML can't hold in pictures, and odd JSON.
+
+Not tried: how the pictures look when they're drawn, or restoring a backup.
