@@ -13,17 +13,19 @@ import urllib.request
 DAY = 86400
 
 
-def start(night_seconds=2):
-    settings = {**os.environ, "NIGHT_SECONDS": str(night_seconds)}
+def start(night_seconds=2, data="data"):
+    settings = {**os.environ, "NIGHT_SECONDS": str(night_seconds), "DATA": data}
     server = subprocess.Popen([os.environ["PROGRAM"]], env=settings, stdout=subprocess.PIPE)
     assert server.stdout.readline().startswith(b"ready"), "the server didn't start"
     return server
 
 
-def call(method, path, body=None, token=None):
+def call(method, path, body=None, token=None, key=None):
     headers = {"content-type": "application/json"}
     if token:
         headers["authorization"] = f"Bearer {token}"
+    if key:
+        headers["idempotency-key"] = key
     data = None if body is None else json.dumps(body).encode()
     request = urllib.request.Request(os.environ["URL"].rstrip("/") + path, data, headers, method=method)
     try:

@@ -1,0 +1,102 @@
+#!/usr/bin/env python3
+"""Times a setter's forerun on the built server, during a rival's burst of requests for the slowest.
+
+A scene can't show this, since climbing takes none of its simulated time.
+"""
+import tempfile
+import time
+from concurrent.futures import ThreadPoolExecutor
+from contextlib import contextmanager
+
+from crag import DAY, call, enter_cluster, keep_clear_of_midnight, start
+
+BURST = 200
+LONGEST_WAIT = 3  # seconds
+LONGEST_BURST = 5
+
+
+class Setter:
+    def __init__(self, name):
+        self.token = call("POST", "/join", {"name": name, "password": "a long password"})[1]["token"]
+
+    def enter_sample(self):
+        status, entry = call("PUT", "/routes/tonight", call("GET", "/weeks/current/sample")[1], self.token)
+        assert status == 200, entry
+        self.route = f"/routes/{entry['id']}"
+
+    def enter_cluster(self):
+        self.route = enter_cluster(self.token)
+
+    def ask(self, climber, key=None):
+        return call("POST", f"{self.route}/foreruns", {"climber": climber}, self.token, key)
+
+    def foreruns(self):
+        return call("GET", f"{self.route}/foreruns", token=self.token)[1]
+
+
+@contextmanager
+def ann_and_bo():
+    keep_clear_of_midnight()
+    server = start(DAY, tempfile.mkdtemp(dir="."))
+    try:
+        ann, bo = Setter("ann"), Setter("bo")
+        bo.enter_sample()
+        yield ann, bo
+    finally:
+        server.kill()
+        server.wait()
+
+
+def check_no_wait(bo):
+    asked = time.monotonic()
+    status, reply = bo.ask("pia")
+    waited = time.monotonic() - asked
+    assert status == 201 and waited < LONGEST_WAIT, f"bo got {status} after {waited:.1f} s"
+
+
+def burst_beside(bo, send):
+    """Returns the replies to `send(0)`, `send(1)` and so on, which are all sent at once."""
+    began = time.monotonic()
+    with ThreadPoolExecutor(BURST) as pool:
+        replies = pool.map(send, range(BURST))
+        time.sleep(max(0, began + 1 - time.monotonic()))
+        check_no_wait(bo)
+    took = time.monotonic() - began
+    assert took < LONGEST_BURST, f"the burst took {took:.1f} s"
+    return list(replies)
+
+
+def check_repeats(ann, bo):
+    ann.enter_cluster()
+    first = ann.ask("solveig", "k")
+    assert burst_beside(bo, lambda _: ann.ask("solveig", "k")) == [(201, first[1])] * BURST
+    assert ann.foreruns() == {"foreruns": [first[1]], "left": 2}
+
+
+def check_key_reused(ann, bo):
+    ann.enter_cluster()
+    first = ann.ask("solveig", "k")
+    replies = burst_beside(bo, lambda _: ann.ask("imani", "k"))
+    assert [(status, body["error"]) for status, body in replies] == [(409, "key_reused")] * BURST
+    assert ann.foreruns() == {"foreruns": [first[1]], "left": 2}
+
+
+def check_new_key(ann, bo):
+    ann.enter_cluster()
+    replies = burst_beside(bo, lambda _: ann.ask("solveig", "k"))
+    made = replies[0][1]
+    assert replies == [(201, made)] * BURST and made["number"] == 1
+    assert ann.foreruns() == {"foreruns": [made], "left": 2}
+
+
+def check_replaced_route(ann, bo):
+    ann.enter_sample()
+    first = ann.ask("solveig", "k")
+    ann.enter_cluster()
+    assert burst_beside(bo, lambda _: ann.ask("solveig", "k")) == [(201, first[1])] * BURST
+    assert ann.foreruns() == {"foreruns": [first[1]], "left": 2}
+
+
+for check in [check_repeats, check_key_reused, check_new_key, check_replaced_route]:
+    with ann_and_bo() as setters:
+        check(*setters)
