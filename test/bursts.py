@@ -3,9 +3,11 @@
 
 A scene can't show this, since climbing takes none of its simulated time.
 """
+import itertools
+import random
 import tempfile
 import time
-from concurrent.futures import ThreadPoolExecutor
+from concurrent.futures import ThreadPoolExecutor, wait
 from contextlib import contextmanager
 
 from crag import DAY, call, enter_cluster, keep_clear_of_midnight, start
@@ -26,6 +28,11 @@ class Setter:
 
     def enter_cluster(self):
         self.route = enter_cluster(self.token)
+
+    def enter_again(self, key):
+        entry = call("GET", self.route, token=self.token)[1]
+        body = {field: entry[field] for field in ["week", "name", "holds", "line"]}
+        call("PUT", "/routes/tonight", body, self.token, key)
 
     def ask(self, climber, key=None):
         return call("POST", f"{self.route}/foreruns", {"climber": climber}, self.token, key)
@@ -97,6 +104,67 @@ def check_replaced_route(ann, bo):
     assert ann.foreruns() == {"foreruns": [first[1]], "left": 2}
 
 
+# What ann used the key "0" for before her burst.
+EARLIER = {
+    "nothing": lambda ann: None,
+    "a forerun": lambda ann: ann.ask("solveig", "0"),
+    "an entry": lambda ann: ann.enter_again("0"),
+    "a withdrawal": lambda ann: call("DELETE", ann.route, token=ann.token, key="0"),
+}
+
+# The key of her nth request.
+KEYS = {
+    "no key": lambda n: None,
+    "one key": lambda n: "0",
+    "a key for every four": lambda n: str(n // 4),
+    "a key each": lambda n: str(n),
+    "a malformed key": lambda n: "0" * 1000,
+}
+
+
+def log_out(ann, _requests):
+    time.sleep(0.1)
+    call("POST", "/logout", token=ann.token)
+
+
+def use_keys_first(ann, requests):
+    """Spends each key on an entry while its climbers are on the rock, so that none is saved."""
+    for at in range(0, BURST, 4):
+        keys, replies = zip(*requests[at : at + 4])
+        time.sleep(0.05)
+        for key in set(keys):
+            ann.enter_again(key)
+        wait(replies)
+
+
+# What she does during the burst.
+MEANWHILE = {"waits": lambda ann, requests: None, "logs out": log_out, "uses the keys first": use_keys_first}
+
+
+def check_any_burst(keys, meanwhile, rng):
+    """However ann's requests end, and however long they take, bo isn't kept waiting."""
+    earlier, climbers = rng.choice(list(EARLIER)), rng.choice([["solveig"], ["solveig", "imani"]])
+    print(f"after {earlier}, ann asks for {climbers} with {keys}, and {meanwhile}", flush=True)
+
+    def ask(n, climber):
+        time.sleep(n * 0.002)  # so that they arrive in order
+        ann.ask(climber, KEYS[keys](n))
+
+    # The server is stopped first, which ends whatever is left of the burst.
+    with ThreadPoolExecutor(BURST + 1) as pool, ann_and_bo() as (ann, bo):
+        ann.enter_sample()
+        EARLIER[earlier](ann)
+        ann.enter_cluster()
+        requests = [(KEYS[keys](n), pool.submit(ask, n, rng.choice(climbers))) for n in range(BURST)]
+        pool.submit(MEANWHILE[meanwhile], ann, requests)
+        time.sleep(0.6)
+        check_no_wait(bo)
+
+
 for check in [check_repeats, check_key_reused, check_new_key, check_replaced_route]:
     with ann_and_bo() as setters:
         check(*setters)
+
+draws = random.Random(1)
+for kind in itertools.product(KEYS, MEANWHILE):
+    check_any_burst(*kind, draws)
