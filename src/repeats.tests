@@ -1,0 +1,119 @@
+// These tests run the real server, and repeat foreruns under idempotency keys. test/bursts.py times
+// what such repeats cost a rival.
+import tasks
+import server/scenarios { Reply, TestClient, kill, start, wait }
+import ./client
+import ./scenes { ask_for, enter, left, low_route, refusal_of, with_sample }
+
+with scenarios
+
+fn ask_under(key: Str, setter: TestClient, path: Str, climber: Str) -> Reply {
+  ask_for(setter.with_header("idempotency-key", key), path, climber)
+}
+
+test "a repeat gets the first reply with none left and after a restart, until a withdrawal" {
+  with_sample((ann, sample) => {
+    path = enter(ann, sample)
+    made = ["k", "l", "m"].map(key => ask_under(key, ann, path, "solveig"))
+    expect made.map(it => it.int_at("number")) == [1, 2, 3]
+    expect refusal_of(ask_under("n", ann, path, "solveig")) == "409 no_foreruns_left"
+
+    for _ in 0..2 {
+      again = ask_under("k", ann, path, "solveig")
+      expect again.status() == 201 and again.body == made[0].body
+      kill()
+      start([])
+    }
+
+    expect ann.delete(path).status() == 204
+    expect ask_under("k", ann, path, "solveig").status() == 404
+  })
+}
+
+// This runs many times, with a crash, a power loss or a bad disk at each write in turn.
+test "whatever fails, and in whatever order they arrive, requests under one key use one forerun" {
+  set_time_limit(5m)
+  with_sample((ann, sample) => {
+    path = enter(ann, low_route(sample))
+    for number in 1..=2 { expect ask_for(ann, path, "pia").int_at("number") == number }
+    replies = simulate(() => tasks.map_index(5, _ => ask_under("k", ann, path, "pia")))
+    last = ask_under("k", ann, path, "pia")
+    expect last.int_at("number") == 3 and left(ann, path) == 0
+    expect replies.all(it => it.end is not :status(404 | 409))
+    expect replies.filter(it => it.end is :status(201)).all(it => it.body == last.body)
+  })
+}
+
+type Key = k | l | m | n
+type Name = pia | noor
+
+// `repeat` sends whichever request first succeeded under that key.
+type Step = ask(Key, Name) | repeat(Key) | enter | withdraw | restart | nightfall
+
+data Asked { path: Text, climber: Name }
+
+// What the rules say of one night's route, and the first reply under each key.
+data Night {
+  path: Text,
+  used: Int = 0,
+  has_fallen: Bool = false,
+  withdrawn: Set<Text> = Set(),
+  firsts: Map<Key, (Asked, Text)> = Map(),
+}
+
+// A forerun's body, or a refusal's status and code.
+fn outcome(reply: Reply) -> Text {
+  if reply.status() == 201 { reply.body } else { refusal_of(reply) }
+}
+
+// Returns none if the request should make a new forerun.
+fn Night.expected(self, key: Key, asked: Asked) -> Text? {
+  first = @firsts.get(key)
+  if first is some((earlier, _)) and earlier != asked { return "409 key_reused" }
+  if @withdrawn.has(asked.path) { return "404 not_found" }
+  if first is some((_, body)) { return body }
+  if @has_fallen { return "409 too_late" }
+  if @used == 3 { "409 no_foreruns_left" } else { none }
+}
+
+fn Night.ask_at_once(edit self, setter: TestClient, key: Key, asked: Asked) {
+  replies = tasks.map_index(5, _ => ask_under(key.name, setter, asked.path, asked.climber.name))
+  if @expected(key, asked) is none {
+    expect replies[0].status() == 201 and replies[0].text_at("climber.name") == asked.climber.name
+    @firsts[key] = (asked, replies[0].body)
+    @used += 1
+  }
+
+  expect replies.all(it => outcome(it) == @expected(key, asked))
+}
+
+test "a key makes one forerun, whatever happens between its repeats" (steps: [Step; 12]) {
+  set_time_limit(5m)
+  with_sample((ann, sample) => {
+    var night = Night { path: enter(ann, low_route(sample)) }
+    for at, step in steps {
+      match step {
+        :ask(key, climber) => night.ask_at_once(ann, key, Asked { path: night.path, climber })
+        :repeat(key) => if night.firsts.get(key) is some((asked, _)) {
+          night.ask_at_once(ann, key, asked)
+        }
+        :enter => if not night.has_fallen {
+          night.path = enter(ann, client.Route { ..low_route(sample), name: "Route {at}" })
+        }
+        :withdraw => if ann.delete(night.path).status() == 204 { night.withdrawn.add(night.path) }
+        :restart => {
+          kill()
+          start([])
+        }
+        :nightfall => {
+          wait(1h)
+          night.has_fallen = true
+        }
+      }
+
+      if not (night.has_fallen or night.withdrawn.has(night.path)) {
+        expect left(ann, night.path) == 3 - night.used
+      }
+    }
+  })
+}
