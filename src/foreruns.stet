@@ -42,32 +42,39 @@ fn ask(caller: SignedIn<Text>, request: Request, id: Str, body: Later<NewForerun
 
   semaphore.with_permit(
     Turns,
-    () => climb_and_save(caller, request, id, climber),
+    () => answer(caller, request, id, climber),
   ) catch tasks.CancelReason(_) {
     fail error.unavailable("the climbers are busy")
   }
 }
 
-// She climbs before the change that saves her forerun, since every other writer waits for that.
-fn climb_and_save(caller: SignedIn<Text>, request: Request, id: Str, climber: Climber) -> Response {
-  // A refusal waits for the change too, so that a repeat under an idempotency key gets its reply.
-  attempt = Attempt.made(send_up(caller, request, id, climber)) catch refusal { :refused(refusal) }
-  response = database.write(request, caller, (state, tx) => match attempt {
-    :made(trial) => http.json_of(201, save(edit state, tx, id, trial))
-    :refused(refusal) => fail refusal
-  })
+fn answer(caller: SignedIn<Text>, request: Request, id: Str, climber: Climber) -> Response {
+  response = rehearse(caller, request, id) else climb_and_save(caller, request, id, climber)
 
-  // But a repeat mustn't show a forerun whose route has since been withdrawn.
-  if attempt is :refused(refusal) and refusal.status == 404 { fail refusal }
+  // A repeat gets 404 once its route has been withdrawn.
+  if response.is_repeat { _ = read_so_far(caller, request, id) }
   response
 }
 
-type Attempt = made(Trial) | refused(error.Error)
+// Tries the request's write without a climb, so that nobody climbs for one that the store wouldn't
+// save. It fails as that write would, and returns the first reply if the request is a repeat.
+fn rehearse(caller: SignedIn<Text>, request: Request, id: Str) -> Response? {
+  response = database.write(request, caller, (state, tx) => {
+    find_so_far(state, access.writer_for(tx), id).check_open(tx.now)
 
-fn send_up(caller: SignedIn<Text>, request: Request, id: Str, climber: Climber) -> Trial {
+    // A request may write again only after a rollback and a rejection. This one is never sent.
+    tx.rollback()
+    http.empty(409)
+  })
+
+  if response.is_repeat { response } else { none }
+}
+
+// She climbs before the change that saves her forerun, since every other writer waits for that.
+fn climb_and_save(caller: SignedIn<Text>, request: Request, id: Str, climber: Climber) -> Response {
   found = read_so_far(caller, request, id)
-  found.check_open(Clock.now())
-  request.compute(() => Trial.of(found.face, found.entry.route, climber))
+  trial = request.compute(() => Trial.of(found.face, found.entry.route, climber))
+  database.write(request, caller, (state, tx) => http.json_of(201, save(edit state, tx, id, trial)))
 }
 
 // Night may have fallen while she climbed, and other requests may have used the last forerun.

@@ -3,12 +3,103 @@
 import tasks
 import server/scenarios { Reply, TestClient, kill, start, wait }
 import ./client
-import ./scenes { ask_for, enter, left, low_route, refusal_of, with_sample }
+import ./scenes {
+  ask_for, enter, left, low_route, nightfall_of, refusal_of, set_clock, sign_up, with_sample,
+}
 
 with scenarios
 
 fn ask_under(key: Str, setter: TestClient, path: Str, climber: Str) -> Reply {
   ask_for(setter.with_header("idempotency-key", key), path, climber)
+}
+
+// A forerun's body, or a refusal's status and code.
+fn outcome(reply: Reply) -> Text {
+  if reply.status() == 201 { reply.body } else { refusal_of(reply) }
+}
+
+// The slowest route that's known for this week.
+fn cluster(sample: client.Route) -> client.Route {
+  spots = [
+    (240, 120),
+    (300, 122),
+    (213, 134),
+    (327, 136),
+    (240, 150),
+    (300, 152),
+    (270, 160),
+    (240, 180),
+    (300, 182),
+    (270, 190),
+    (240, 210),
+    (300, 212),
+    (270, 220),
+    (270, 250),
+    (270, 40),
+    (300, 52),
+    (243, 60),
+    (273, 70),
+    (303, 82),
+    (219, 98),
+    (279, 100),
+    (324, 104),
+  ]
+
+  rungs = [(213, 134), (270, 40), (324, 104)]
+  holds = spots.map(((x, y)) => {
+    client.Hold { x, y, kind: if rungs.has((x, y)) { "rung" } else { "edge" } }
+  })
+
+  client.Route { ..sample, holds, line: holds.map(it => it.spot()) }
+}
+
+// ann asks 200 times under "k", 16 s before nightfall, and bo asks for a forerun a second later.
+// Returns what she got, which has to be the same each time.
+fn burst_beside_bo(ann: TestClient, path: Str, climber: Str, sample: client.Route) -> Text {
+  bo = sign_up("bo")
+  own = enter(bo, sample)
+  set_clock(nightfall_of(bo, own) - 16s)
+  (replies, bos) = tasks.all(
+    () => tasks.map_index(200, _ => outcome(ask_under("k", ann, path, climber))),
+    () => {
+      wait(1s)
+      ask_for(bo, own, "pia")
+    },
+  )
+
+  expect bos.status() == 201 and replies.all(it => it == replies[0])
+  expect ann.get("{path}/foreruns").int_at("foreruns.size") == 1 and left(ann, path) == 2
+  replies[0]
+}
+
+test "a burst under a used key gets the first reply, or key_reused for another climber" {
+  set_time_limit(5m)
+  with_sample((ann, sample) => {
+    path = enter(ann, cluster(sample))
+    first = ask_under("k", ann, path, "solveig")
+    (climber, expected) = each(("solveig", first.body), ("imani", Text("409 key_reused")))
+    expect first.status() == 201 and burst_beside_bo(ann, path, climber, sample) == expected
+  })
+}
+
+test "a burst under a new key makes one forerun" {
+  set_time_limit(5m)
+  with_sample((ann, sample) => {
+    path = enter(ann, cluster(sample))
+    made = burst_beside_bo(ann, path, "solveig", sample)
+    expect client.audit_forerun(ann, cluster(sample), made).number == 1
+  })
+}
+
+test "a burst of repeats gets the first reply after the route is replaced" {
+  set_time_limit(5m)
+  with_sample((ann, sample) => {
+    path = enter(ann, sample)
+    first = ask_under("k", ann, path, "solveig")
+    expect enter(ann, cluster(sample)) == path
+    expect burst_beside_bo(ann, path, "solveig", sample) == first.body
+    expect client.audit_forerun(ann, sample, first.body).number == 1
+  })
 }
 
 test "a repeat gets the first reply with none left and after a restart, until a withdrawal" {
@@ -59,11 +150,6 @@ data Night {
   has_fallen: Bool = false,
   withdrawn: Set<Text> = Set(),
   firsts: Map<Key, (Asked, Text)> = Map(),
-}
-
-// A forerun's body, or a refusal's status and code.
-fn outcome(reply: Reply) -> Text {
-  if reply.status() == 201 { reply.body } else { refusal_of(reply) }
 }
 
 // Returns none if the request should make a new forerun.

@@ -67,6 +67,10 @@ pub fn ask_for(setter: TestClient, path: Str, climber: Str) -> Reply {
 
 pub fn left(setter: TestClient, path: Str) -> Int { setter.get("{path}/foreruns").int_at("left") }
 
+pub fn nightfall_of(setter: TestClient, path: Str) -> Moment {
+  time.parse(setter.get(path).text_at("nightfall")) else panic("that's a time")
+}
+
 pub fn next_morning(setter: TestClient, path: Str) -> Reply {
   scenarios.wait(1h)
   wait_for_report(setter, path)

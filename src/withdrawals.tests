@@ -1,11 +1,10 @@
 // These tests run the real server, and withdraw routes from it.
 import tasks
-import time
 import server/scenarios { Reply, TestClient, anonymous, kill, move_clock, power_loss, start, wait }
 import ./client
 import ./scenes {
-  ask_for, enter, left, low_route, next_morning, refusal_of, set_clock, sign_up, wait_for_report,
-  with_kinds, with_sample,
+  ask_for, enter, left, low_route, next_morning, nightfall_of, refusal_of, set_clock, sign_up,
+  wait_for_report, with_kinds, with_sample,
 }
 
 with scenarios
@@ -25,10 +24,6 @@ fn standings_for(reader: TestClient) -> List<Text> {
     row = "standings.{i}"
     "{list.text_at("{row}.setter")} {list.text_at("{row}.route")} {list.int_at("{row}.points")}"
   })
-}
-
-fn nightfall_of(setter: TestClient, path: Str) -> Moment {
-  time.parse(setter.get(path).text_at("nightfall")) else panic("that's a time")
 }
 
 const unknown_path = "/routes/0664a2bded93186f7a0a43f75a9734de"
