@@ -19,6 +19,8 @@
 13. A forerun changes no route, report or standing, and no rival can see it.
 14. A route that I've withdrawn is never climbed, and never reaches the standings, even after a restart.
 15. Only I can withdraw my route, and only before its nightfall. A refused withdrawal changes nothing.
+16. A rival's repeats under an idempotency key never cost me a forerun that I asked for in good time.
+17. A repeat under an idempotency key makes no second forerun, and uses none of my three.
 
 ## Other rules
 - Weeks begin on Monday at midnight UTC. A week isn't shown before it begins, and only the current one takes routes. A route that's entered on Sunday is climbed as the week ends, and counts for it.
@@ -39,11 +41,13 @@
 - For shortcuts and points, only her hands count, and they may take the line's holds in any order. A hold that she only stood on counts as skipped. A shortcut is reported even if it wasn't easier than the line, and only for an ascent.
 - One of the night's climbers who can't finish goes as high as her two hands can get. That can be replayed too, but it has no grade.
 - A climber who keeps to the line, for a forerun or for a report's `line_grade`, takes its holds in turn with her hands, and never moves a hand back. She goes as far along it as her leading hand can get, even where it leads down.
-- A forerun that doesn't finish counts as one of the three, and so does a repeat. A refusal doesn't. Replacing or withdrawing the route gives none back, and unused ones don't carry over.
+- A forerun that doesn't finish counts as one of the three, and so does asking for the same one again, unless it's under the same idempotency key. A refusal doesn't. Replacing or withdrawing the route gives none back, and unused ones don't carry over.
 - A route that's entered after a withdrawal starts with an empty list of foreruns, and numbers its own from 1. Its `left` is what remains of that night's three.
 - A forerun's body has just `climber`, which is one of the five names, in lower case. Any other field gets `bad_request`.
 - A forerun is made on the route as it was when she set out, which may be after a short wait for her turn. It keeps that name, those holds and that line, even if the route is replaced while she climbs. If night falls while she climbs, it gets `too_late`. If the route is withdrawn while she climbs, it gets 404, and doesn't count.
-- An entry or a withdrawal that's repeated under its idempotency key gets its first reply and does nothing, so it never brings a withdrawn route back. A forerun that's repeated in that way gets 404 once its route is withdrawn.
+- An entry or a withdrawal that's repeated under its idempotency key gets its first reply and does nothing, so it never brings a withdrawn route back.
+- A forerun that's repeated under its key gets its first reply, even after the route is replaced, the three are used, night falls or the server restarts. It gets 404 once its route is withdrawn.
+- A key lasts a day, and a refused request doesn't use it up. A different request under a used key gets 409 `key_reused`.
 - A report that was saved before there were foreruns has no `line_grade` or `line_strain`. A route that was waiting then can be forerun, and its report has them.
 - Setters with equal points share a rank, and the earlier night is listed first. Of one setter's equal routes, the earlier stands.
 - Setters don't see each other's routes, even after the week has ended. They see only the standings.

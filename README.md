@@ -113,7 +113,7 @@ The numbers in brackets are those of the rules in NOTES.md. Two gaps apply throu
 - An account has at most three foreruns saved for a night, counting those of withdrawn routes. This trusts the store to keep it to one route for a night. It doesn't limit how much climbing a setter can make the server do. [12]
 - A forerun is saved only for your own route, before its nightfall, and changes no route, report or standing. It never changes, and goes only with its route. [11, 13]
 - A saved route, report or forerun is opened only as its setter, by the night's climbers, or by the store's own rules and indexes. The standings aren't private: they show every setter your name, and your best route's name, grade and points. Their `next` also holds the last row's account id and night. [7]
-- When you read one route, or its report, replay, picture or list of foreruns, what's found or refused doesn't depend on any rival's routes, reports or foreruns. Asking for a new forerun isn't covered: it waits behind rivals' requests, and is refused if night falls meanwhile. [7, 13]
+- When you read one route, or its report, replay, picture or list of foreruns, what's found or refused doesn't depend on any rival's routes, reports or foreruns. Asking for a new forerun isn't covered: it may wait behind rivals' requests, and is refused if night falls meanwhile. [7, 13]
 
 The proofs about saved data take the store's library on trust. They cover each change, and don't look again at rows that an earlier release saved. No proof says that a call returns, so none rules out a panic.
 
@@ -126,12 +126,14 @@ The proofs about saved data take the store's library on trust. They cover each c
 - That no higher or easier way exists than the one she finds. The search is compared with a slow, plain one on small random faces, and on eleven real weeks' faces with a whole kit. [3]
 - That no way along the line goes further or is easier than hers, and that `stopped_by` names what she lacked. Both are compared with plain searches on small random faces, and the first on ten real weeks' too.
 - That a forerun is made on the route that you'd entered and by the climber that you named, that you do get all three, that each refusal has its code, and that they outlast crashes and go with your account. [11, 12]
+- That a repeat under an idempotency key gets the first reply, and makes no second forerun. Drawn runs of requests, withdrawals, restarts and a nightfall are compared with a plain model. [17]
+- That one rival's burst of requests, under any keys or none, doesn't hold up your forerun. That's timed on the built server. Several setters together can still fill the four turns, and you then wait for one. [16]
 - That a withdrawal's refusals have their codes, that a withdrawn route's id is never used again, and that the route stays gone and out of the standings despite crashes, a failing disk and requests that race with it. [14, 15]
 - That the formula for strain is the one above, that she fits the start, the holds on either side of a shortcut, a new report's points, and the ranks, order and setters' names in the standings.
 - That the handlers send what the proved functions make, and that the pictures show it. A client with none of the server's code replays each climb, works out each strain, the report and the picture's marks from the moves, and compares them. Five nights of standings are compared with a plain list.
-- That sign-in keeps setters apart, and that the list of routes, the standings and the writes tell a rival nothing more. Nothing checks how long a reply takes. [7, 13]
+- That sign-in keeps setters apart, and that the list of routes, the standings and the writes tell a rival nothing more. Nothing checks whether the time that a reply takes gives anything away. [7, 13]
 - That a name with a direction control, or one that's blank but for its direction marks, is refused, and that an allowed name is accepted and kept as it was sent. The check is compared with Unicode's tables for every character. [8]
 - That a refused entry leaves tonight's route as it was, and that data from before names were checked opens unchanged, can be forerun and is climbed. That a route which the last release without withdrawals left waiting can be withdrawn. [9, 10]
 - That an allowed route is accepted over HTTP, that the samples for 2027 can be climbed, that no route is climbed before its nightfall, and that every entered route gets its report despite crashes and a failing disk. [6]
 
-A route takes about 0.1 s to climb. The slowest that was found, with the whole kit in one cluster, takes under 4 s, and the server about 30 MB. A forerun takes about 10 ms, and the slowest about 1 s. Four are made at a time, and other requests for one wait their turn.
+A route takes about 0.1 s to climb. The slowest that was found, with the whole kit in one cluster, takes under 4 s, and the server about 30 MB. A forerun takes about 10 ms, and the slowest about 1 s. Four are made at a time, at most three of them for one setter, and other requests for one wait their turn. A repeat under an idempotency key isn't climbed again.

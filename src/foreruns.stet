@@ -2,11 +2,10 @@
 import error
 import format { Flat }
 import json { Json }
-import semaphore { Semaphore }
-import tasks
 import server/http { Later, Request, Response, SignedIn }
 import server/private_rows { Private }
 import server/saved_state { Tx }
+import server/slots
 import server/verbs { Verbs }
 import ./access { Viewer }
 import ./cliff { Grade }
@@ -18,17 +17,19 @@ import ./route { Spot }
 import ./state { database, Entry, State }
 
 pub fn add_routes(edit router: http.Router<Text>) {
-  router.write("POST /routes/:id/foreruns", ask)
+  // A climb can outlast the usual 250 ms. The library lets a signed-in request go on for 10 s, but
+  // only two on a core if they hold a slot, so that's set here.
+  router.with(http.Options { cpu: 10s }, group => group.write("POST /routes/:id/foreruns", ask))
   router.read("GET /routes/:id/foreruns", list)
 }
 
 data NewForerun is Json { climber: Text }
 
 // Only a few foreruns are made at a time. Otherwise each of a burst of requests would find one
-// left, and climb for up to a second before it was refused.
-pub locked port Turns = Semaphore
-
-pub fn new_turns() -> Semaphore { Semaphore(4) }
+// left, and climb for up to a second before it was refused. One setter can't take every turn, so a
+// rival needn't wait behind her requests, however many there are.
+const turns = 4
+const turns_per_setter = turns - 1
 
 fn ask(caller: SignedIn<Text>, request: Request, id: Str, body: Later<NewForerun>) -> Response {
   // The library has another code for a field that it doesn't know.
@@ -40,12 +41,10 @@ fn ask(caller: SignedIn<Text>, request: Request, id: Str, body: Later<NewForerun
   climber = climbers.first_where(it => it.name == new.climber)
     else fail error.bad_request("no climber has that name")
 
-  semaphore.with_permit(
-    Turns,
-    () => answer(caller, request, id, climber),
-  ) catch tasks.CancelReason(_) {
-    fail error.unavailable("the climbers are busy")
-  }
+  // Each account is a tenant.
+  slots.run_when_free("foreruns", () => turns, forever, max_per_tenant: turns_per_setter, () => {
+    answer(caller, request, id, climber)
+  }) else fail error.unavailable("the climbers are busy")
 }
 
 fn answer(caller: SignedIn<Text>, request: Request, id: Str, climber: Climber) -> Response {

@@ -68,8 +68,7 @@ fn main() {
   // Check the settings first, since opening the data may upgrade it, and that can't be undone.
   http_config.validate(host)
   with saved_state.Store = saved_state_disk.open(database),
-      settings.Given = settings.give(night_gap),
-      foreruns.Turns = foreruns.new_turns() {
+      settings.Given = settings.give(night_gap) {
     // Up to four cores serve requests. They share what's provided above, and each has its own
     // copy of anything that's created inside this call.
     cores.each(config.core_count(port), _ => {

@@ -7,12 +7,13 @@ import itertools
 import random
 import tempfile
 import time
-from concurrent.futures import ThreadPoolExecutor, wait
+from concurrent.futures import ThreadPoolExecutor, as_completed
 from contextlib import contextmanager
 
 from crag import DAY, call, enter_cluster, keep_clear_of_midnight, start
 
 BURST = 200
+TURNS = 4  # how many foreruns the server makes at a time
 LONGEST_WAIT = 3  # seconds
 LONGEST_BURST = 5
 
@@ -42,9 +43,9 @@ class Setter:
 
 
 @contextmanager
-def ann_and_bo():
+def ann_and_bo(**settings):
     keep_clear_of_midnight()
-    server = start(DAY, tempfile.mkdtemp(dir="."))
+    server = start(DAY, DATA=tempfile.mkdtemp(dir="."), **settings)
     try:
         ann, bo = Setter("ann"), Setter("bo")
         bo.enter_sample()
@@ -104,6 +105,14 @@ def check_replaced_route(ann, bo):
     assert ann.foreruns() == {"foreruns": [first[1]], "left": 2}
 
 
+def check_every_turn_at_once(*setters):
+    for setter in setters:
+        setter.enter_cluster()
+    with ThreadPoolExecutor(6) as pool:
+        replies = list(pool.map(lambda setter: setter.ask("solveig"), setters * 3))
+    assert [status for status, _ in replies] == [201] * 6, [it for it in replies if it[0] != 201]
+
+
 # What ann used the key "0" for before her burst.
 EARLIER = {
     "nothing": lambda ann: None,
@@ -129,12 +138,12 @@ def log_out(ann, _requests):
 
 def use_keys_first(ann, requests):
     """Spends each key on an entry while its climbers are on the rock, so that none is saved."""
-    for at in range(0, BURST, 4):
-        keys, replies = zip(*requests[at : at + 4])
-        time.sleep(0.05)
-        for key in set(keys):
-            ann.enter_again(key)
-        wait(replies)
+    ended = as_completed([reply for _, reply in requests])
+    for n, (key, _) in enumerate(requests):
+        if n >= TURNS:
+            next(ended)
+        time.sleep(0.02)
+        ann.enter_again(key)
 
 
 # What she does during the burst.
@@ -164,6 +173,10 @@ def check_any_burst(keys, meanwhile, rng):
 for check in [check_repeats, check_key_reused, check_new_key, check_replaced_route]:
     with ann_and_bo() as setters:
         check(*setters)
+
+# The library limits how many slow requests a core may have.
+with ann_and_bo(STET_CORES="1") as setters:
+    check_every_turn_at_once(*setters)
 
 draws = random.Random(1)
 for kind in itertools.product(KEYS, MEANWHILE):

@@ -13,8 +13,8 @@ import urllib.request
 DAY = 86400
 
 
-def start(night_seconds=2, data="data"):
-    settings = {**os.environ, "NIGHT_SECONDS": str(night_seconds), "DATA": data}
+def start(night_seconds=2, **more_settings):
+    settings = {**os.environ, "NIGHT_SECONDS": str(night_seconds), **more_settings}
     server = subprocess.Popen([os.environ["PROGRAM"]], env=settings, stdout=subprocess.PIPE)
     assert server.stdout.readline().startswith(b"ready"), "the server didn't start"
     return server
