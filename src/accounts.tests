@@ -1,5 +1,6 @@
 // These tests run the real server, and ask it to delete an account.
-import server/scenarios { Reply, TestClient, wait }
+import json
+import server/scenarios { BodyType, Reply, TestClient, move_clock, wait }
 import ./scenes { enter, refusal_of, sign_up, with_sample }
 
 with scenarios
@@ -28,4 +29,66 @@ test "an account can be deleted with no password for ten minutes" {
     expect refusal_of(bo.delete("/me")) == "403 bad_password"
     expect leave_with(bo, `{"password": "bo password"}`).status() == 204
   })
+}
+
+// A password, as it's written in a body.
+type Password = right | in_json(json.Sample) | in_form(Text)
+
+fn Password.body(self) -> (Text, BodyType) {
+  match self {
+    :right => (`{"password": "ann password"}`, :json)
+    :in_json(value) => (json.object().put("password", value.tree()).finish(), :json)
+    :in_form(text) => ("password={text.percent_encode()}", :form)
+  }
+}
+
+// The session's age is negative if the clock has been set back.
+fn with_session_aged(age: Duration, scenario: fn(TestClient)) {
+  with_sample((ann, _) => {
+    move_clock(age)
+    scenario(ann)
+  })
+}
+
+fn expect_kept(setter: TestClient, reply: Reply) {
+  expect setter.get("/routes").status() == 200
+  expect refusal_of(reply) == "403 bad_password"
+}
+
+test "only the right password, or none in a new session, deletes an account" (sent: Password) {
+  age = each(-5m, 0m, 9m, 11m)
+  with_session_aged(age, ann => {
+    (body, body_type) = sent.body()
+    reply = ann.call("DELETE", "/me", body, body_type)
+    may_leave = match sent {
+      :right | :in_json(:text("ann password")) | :in_form("ann password") => true
+      :in_json(:null) => age < 10m
+      else => false
+    }
+
+    if may_leave {
+      expect reply.status() == 204 and ann.get("/routes").status() == 401
+    } else {
+      expect_kept(ann, reply)
+    }
+  })
+}
+
+test "a wrong password is seen however oddly it's sent" {
+  (body, body_type) = each(
+    (`{"password": false}`, BodyType.json),
+    (`{"password": [null]}`, BodyType.json),
+    (`{"password": ["ann password"]}`, BodyType.json),
+    (`{"pass\u0077ord": 5}`, BodyType.json),
+    (`{"password": "\ud800"}`, BodyType.json),
+    (`{"password": 5, "note": "\ud800"}`, BodyType.json),
+    (`{"password": 5}`, BodyType.form),
+    (`{"password": "wrong"}`, BodyType.text),
+    ("\u{feff}\{\"password\": \"wrong\"}", BodyType.text),
+    ("password", BodyType.form),
+    ("password=%ff", BodyType.form),
+    ("password=wrong&password=ann+password", BodyType.form),
+  )
+
+  with_sample((ann, _) => expect_kept(ann, ann.call("DELETE", "/me", body, body_type)))
 }
