@@ -21,6 +21,7 @@
 15. Only I can withdraw my route, and only before its nightfall. A refused withdrawal changes nothing.
 16. A rival's repeats under an idempotency key never cost me a forerun that I asked for in good time.
 17. A repeat under an idempotency key makes no second forerun, and uses none of my three.
+18. A wrong password never deletes an account.
 
 ## Other rules
 - Weeks begin on Monday at midnight UTC. A week isn't shown before it begins, and only the current one takes routes. A route that's entered on Sunday is climbed as the week ends, and counts for it.
@@ -52,4 +53,4 @@
 - Setters with equal points share a rank, and the earlier night is listed first. Of one setter's equal routes, the earlier stands.
 - Setters don't see each other's routes, even after the week has ended. They see only the standings.
 - Anyone may join, with no invitation, and nothing keeps a person to one account. Two setters' names may look alike, as "ann" does with a Cyrillic "а".
-- Deleting an account deletes its routes, foreruns, reports and standings, including those of past weeks.
+- Deleting an account deletes its routes, foreruns, reports and standings, including those of past weeks. A request to delete one whose body can't be read gets 400 or 415, and deletes nothing.

@@ -39,9 +39,12 @@ This signs up, enters the week's sample route with its jugs changed to edges, ha
 | `GET /routes/:id/climbs/:climber` | Her climb hold by hold, with all four limbs after each move |
 | `GET /routes/:id/picture` | Each climber at her hardest move, as SVG |
 | `GET /weeks/:week/standings` | The setters, ranked by their best route of the week |
-| `POST /logout`, `DELETE /me` | End the session, or delete the account |
+| `POST /logout` | Ends the session |
+| `DELETE /me` | Deletes your account, with all of its routes and standings, and answers 204. It takes your `{password}` |
 
 A list takes `?limit=` and `?from=`, which is the last page's `next`. With a `from` that it can't read, it starts again at the first page. A refusal is `{error, message}`.
+
+If the body of `DELETE /me` has a `password` other than null, it has to be the right one. Anything else, even an empty one or a number, gets 403 `bad_password` and deletes nothing. A request with no password is accepted for ten minutes after joining or logging in, and then gets that 403. After five wrong passwords you get one try every 30 s, and one that comes sooner waits or gets 429.
 
 ## The game
 
@@ -132,6 +135,7 @@ The proofs about saved data take the store's library on trust. They cover each c
 - That the formula for strain is the one above, that she fits the start, the holds on either side of a shortcut, a new report's points, and the ranks, order and setters' names in the standings.
 - That the handlers send what the proved functions make, and that the pictures show it. A client with none of the server's code replays each climb, works out each strain, the report and the picture's marks from the moves, and compares them. Five nights of standings are compared with a plain list.
 - That sign-in keeps setters apart, and that the list of routes, the standings and the writes tell a rival nothing more. Nothing checks whether the time that a reply takes gives anything away. [7, 13]
+- That a wrong password deletes no account. Drawn JSON values and form texts are sent from sessions of several ages. [18]
 - That a name with a direction control, or one that's blank but for its direction marks, is refused, and that an allowed name is accepted and kept as it was sent. The check is compared with Unicode's tables for every character. [8]
 - That a refused entry leaves tonight's route as it was, and that data from before names were checked opens unchanged, can be forerun and is climbed. That a route which the last release without withdrawals left waiting can be withdrawn. [9, 10]
 - That an allowed route is accepted over HTTP, that the samples for 2027 can be climbed, that no route is climbed before its nightfall, and that every entered route gets its report despite crashes and a failing disk. [6]

@@ -1,11 +1,16 @@
 // These tests run the real server, and ask it to delete an account.
 import json
 import server/scenarios { BodyType, Reply, TestClient, move_clock, wait }
-import ./scenes { enter, refusal_of, sign_up, with_sample }
+import ./scenes { enter, next_morning, refusal_of, sign_up, with_sample }
 
 with scenarios
 
 fn leave_with(setter: TestClient, body: Str) -> Reply { setter.call("DELETE", "/me", body) }
+
+fn expect_kept(setter: TestClient, reply: Reply) {
+  expect setter.get("/routes").status() == 200
+  expect refusal_of(reply) == "403 bad_password"
+}
 
 test "a wrong password doesn't delete an account that has just been made" {
   with_sample((ann, sample) => {
@@ -31,6 +36,17 @@ test "an account can be deleted with no password for ten minutes" {
   })
 }
 
+test "a rival's password deletes neither account, and no body can name another's" {
+  with_sample((ann, sample) => {
+    bo = sign_up("bo")
+    path = enter(bo, sample)
+    expect_kept(ann, leave_with(ann, `{"name": "bo", "password": "bo password"}`))
+    naming_bo = json.object().put("name", "bo").put("id", bo.get(path).text_at("id")).finish()
+    expect leave_with(ann, naming_bo).status() == 204 and ann.get("/routes").status() == 401
+    expect next_morning(bo, path).status() == 200
+  })
+}
+
 // A password, as it's written in a body.
 type Password = right | in_json(json.Sample) | in_form(Text)
 
@@ -48,11 +64,6 @@ fn with_session_aged(age: Duration, scenario: fn(TestClient)) {
     move_clock(age)
     scenario(ann)
   })
-}
-
-fn expect_kept(setter: TestClient, reply: Reply) {
-  expect setter.get("/routes").status() == 200
-  expect refusal_of(reply) == "403 bad_password"
 }
 
 test "only the right password, or none in a new session, deletes an account" (sent: Password) {
