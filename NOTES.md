@@ -1,7 +1,7 @@
 # Notes
 
 ## Open questions about the spec
-- Should withdrawing a route give its foreruns back? The ticket for withdrawals says that the route goes "as if I had never entered it", and that the next is a new route "like any other". But then a setter could withdraw and enter again for any number of foreruns, which breaks rule 12, and the ticket doesn't name that rule. So for now it gives none back.
+None.
 
 ## Rules that must always hold
 1. A climber moves one limb at a time, and never exceeds her reach.
@@ -34,6 +34,7 @@
 - A report keeps the points that it was given, even if a later release changes the scoring.
 - A route is climbed once. A setter who leaves nothing for a night gets no report for it.
 - A night that the server misses is made up when it next starts.
+- A route that's climbed early, because the server's clock was ahead, stays climbed, and can't be replaced.
 - A bad name is refused before anything else that's wrong in a JSON body, even a date that can't be read or a hold that's off the face. One that's blank and also has a control character, such as a lone tab, gets the message about control characters.
 - A route that was saved under a name that's now refused keeps it. It's still climbed if it was waiting, and can stand in the standings under that name. To replace it takes a name that's allowed.
 - A route's line has at least one hold, names none twice, and leaves out the start and the finish.
@@ -46,7 +47,7 @@
 - A route that's entered after a withdrawal starts with an empty list of foreruns, and numbers its own from 1. Its `left` is what remains of that night's three.
 - A forerun's body has just `climber`, which is one of the five names, in lower case. Any other field gets `bad_request`.
 - A forerun is made on the route as it was when she set out, which may be after a short wait for her turn. It keeps that name, those holds and that line, even if the route is replaced while she climbs. If night falls while she climbs, it gets `too_late`. If the route is withdrawn while she climbs, it gets 404, and doesn't count.
-- An entry or a withdrawal that's repeated under its idempotency key gets its first reply and does nothing, so it never brings a withdrawn route back.
+- An entry or a withdrawal that's repeated under its idempotency key gets its first reply and does nothing. So after a withdrawal, a repeated entry still shows the route as waiting, but doesn't bring it back.
 - A forerun that's repeated under its key gets its first reply, even after the route is replaced, the three are used, night falls or the server restarts. It gets 404 once its route is withdrawn.
 - A key lasts a day, and a refused request doesn't use it up. A different request under a used key gets 409 `key_reused`.
 - A report that was saved before there were foreruns has no `line_grade` or `line_strain`. A route that was waiting then can be forerun, and its report has them.

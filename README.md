@@ -115,7 +115,7 @@ The numbers in brackets are those of the rules in NOTES.md. Two gaps apply throu
 - A setter's standing has the route's name, the grade and the points of one of their reports for that week, and never gets worse. No new report is better than it, and of two that tie, it has the earlier.
 - An account has at most three foreruns saved for a night, counting those of withdrawn routes. This trusts the store to keep it to one route for a night. It doesn't limit how much climbing a setter can make the server do. [12]
 - A forerun is saved only for your own route, before its nightfall, and changes no route, report or standing. It never changes, and goes only with its route. [11, 13]
-- A saved route, report or forerun is opened only as its setter, by the night's climbers, or by the store's own rules and indexes. The standings aren't private: they show every setter your name, and your best route's name, grade and points. Their `next` also holds the last row's account id and night. [7]
+- A saved route, report or forerun is opened only as its setter, by the night's climbers, or by the store's own rules and indexes. The standings aren't private: they show every setter your name, and your best route's name, grade and points. Their `next` also holds the last row's account id and night, and the id shows when that setter joined. [7]
 - When you read one route, or its report, replay, picture or list of foreruns, what's found or refused doesn't depend on any rival's routes, reports or foreruns. Asking for a new forerun isn't covered: it may wait behind rivals' requests, and is refused if night falls meanwhile. [7, 13]
 
 The proofs about saved data take the store's library on trust. They cover each change, and don't look again at rows that an earlier release saved. No proof says that a call returns, so none rules out a panic.
@@ -134,10 +134,10 @@ The proofs about saved data take the store's library on trust. They cover each c
 - That a withdrawal's refusals have their codes, that a withdrawn route's id is never used again, and that the route stays gone and out of the standings despite crashes, a failing disk and requests that race with it. [14, 15]
 - That the formula for strain is the one above, that she fits the start, the holds on either side of a shortcut, a new report's points, and the ranks, order and setters' names in the standings.
 - That the handlers send what the proved functions make, and that the pictures show it. A client with none of the server's code replays each climb, works out each strain, the report and the picture's marks from the moves, and compares them. Five nights of standings are compared with a plain list.
-- That sign-in keeps setters apart, and that the list of routes, the standings and the writes tell a rival nothing more. Nothing checks whether the time that a reply takes gives anything away. [7, 13]
+- That sign-in keeps setters apart, that the list of routes and the writes tell a rival nothing, and that the standings tell only what's listed above. That includes the last row's account id and night in `next`, and so when that setter joined. Nothing checks whether the time that a reply takes gives anything away. [7, 13]
 - That a wrong password deletes no account. Drawn JSON values and form texts are sent from sessions of several ages. [18]
 - That a name with a direction control, or one that's blank but for its direction marks, is refused, and that an allowed name is accepted and kept as it was sent. The check is compared with Unicode's tables for every character. [8]
 - That a refused entry leaves tonight's route as it was, and that data from before names were checked opens unchanged, can be forerun and is climbed. That a route which the last release without withdrawals left waiting can be withdrawn. [9, 10]
 - That an allowed route is accepted over HTTP, that the samples for 2027 can be climbed, that no route is climbed before its nightfall, and that every entered route gets its report despite crashes and a failing disk. [6]
 
-A route takes about 0.1 s to climb. The slowest that was found, with the whole kit in one cluster, takes under 4 s, and the server about 30 MB. A forerun takes about 10 ms, and the slowest about 1 s. Four are made at a time, at most three of them for one setter, and other requests for one wait their turn. A repeat under an idempotency key isn't climbed again.
+A route takes about 0.1 s to climb. The slowest that was found, with the whole kit in one cluster, takes under 4 s. A forerun takes about 10 ms, and the slowest about 1 s. With six setters forerunning such a cluster at once, the server takes about 50 MB. Four foreruns are made at a time, at most three of them for one setter, and other requests for one wait their turn. A repeat under an idempotency key isn't climbed again.
