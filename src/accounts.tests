@@ -73,8 +73,8 @@ test "only the right password, or none in a new session, deletes an account" (se
     reply = ann.call("DELETE", "/me", body, body_type)
     may_leave = match sent {
       :right | :in_json(:text("ann password")) | :in_form("ann password") => true
-      :in_json(:null) => age < 10m
-      else => false
+      // A float that isn't finite is written as null too.
+      else => body == `{"password":null}` and age < 10m
     }
 
     if may_leave {
