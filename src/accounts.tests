@@ -36,6 +36,18 @@ test "an account can be deleted with no password for ten minutes" {
   })
 }
 
+test "logging out ends just that session, and a body that can't be read deletes nothing" {
+  with_sample((ann, sample) => {
+    (path, second) = (enter(ann, sample), scenes.log_in("ann"))
+    expect ann.post("/logout", "").status() == 204 and ann.get("/routes").status() == 401
+
+    expect refusal_of(leave_with(second, "\{")) == "400 bad_request"
+    routes = second.get("/routes")
+    expect "/routes/{routes.text_at("routes.0.id")}" == path
+    expect routes.text_at("routes.0.status") == "waiting"
+  })
+}
+
 test "a rival's password deletes neither account, and no body can name another's" {
   with_sample((ann, sample) => {
     bo = sign_up("bo")

@@ -13,8 +13,8 @@ import server/two_worlds
 import ./client { Audit }
 import ./client_svg
 import ./scenes {
-  enter_route, log_in, sample_named, sign_up, wait_for_report, whole_kit, with_server,
-  with_short_nights,
+  enter, enter_route, log_in, next_morning, refusal_of, sample_named, sign_up, wait_for_report,
+  whole_kit, with_sample, with_server, with_short_nights,
 }
 
 fn ladder_named(name: Str) -> Text {
@@ -90,6 +90,46 @@ test "a route is refused with the reason, if it's in weak rock, off the face, ea
   })
 }
 
+fn expect_badly_set(reply: Reply, code: Str, message: Str) {
+  expect refusal_of(reply) == "422 {code}" and reply.text_at("message") == message
+}
+
+test "a refusal names the hold that's too high or too close, or that the line repeats"
+    with scenarios {
+  with_sample((ann, sample) => {
+    [high, low, near, clear] = [741, 300, 329, 330].map(y => client.Hold { x: 20, y, kind: "jug" })
+      else panic("there are four")
+    too_high = client.Route { ..sample, holds: [high], line: [high.spot()] }
+    expect_badly_set(
+      enter_route(ann, too_high),
+      "out_of_bounds",
+      "holds[0] is too near the ground or the top",
+    )
+
+    crowded = client.Route { ..sample, holds: [low, near], line: [low.spot()] }
+    expect_badly_set(enter_route(ann, crowded), "too_close", "holds[1] is under 30 cm from another")
+    spaced = client.Route { ..crowded, holds: [low, clear] }
+    expect enter_route(ann, spaced).status() == 200
+
+    looped = client.Route { ..spaced, line: [low.spot(), clear.spot(), low.spot()] }
+    expect_badly_set(enter_route(ann, looped), "bad_line", "line[2] is already in the line")
+  })
+}
+
+test "a list takes a limit of 1 to 200, and starts again if it can't read `from`" with scenarios {
+  with_sample((ann, sample) => {
+    path = enter(ann, sample)
+    restarted = ann.get("/routes?from=nonsense")
+    expect restarted.status() == 200 and "/routes/{restarted.text_at("routes.0.id")}" == path
+    for list in ["/routes", "/weeks/current/standings"] {
+      expect ann.get("{list}?limit=200").status() == 200
+      for limit in [0, 201] {
+        expect refusal_of(ann.get("{list}?limit={limit}")) == "400 bad_request"
+      }
+    }
+  })
+}
+
 test "a week is shown once it has begun, and stays as it was" with scenarios {
   with_server(() => {
     first = anonymous().get("/weeks/current")
@@ -135,6 +175,37 @@ test "overnight, the climbers go up a route and its setter gets their report" wi
       == report.int_at("ascents.4.grade")
     expect report.int_at("ascents.4.shortcuts.size") > 0
     expect sign_up("bo").get("{path}/report").status() == 404
+  })
+}
+
+test "a route has no picture or replay until it has been climbed" with scenarios {
+  with_sample((ann, sample) => {
+    path = enter(ann, sample)
+    for page in ["picture", "climbs/pia"] {
+      expect refusal_of(ann.get("{path}/{page}")) == "409 not_climbed_yet"
+    }
+  })
+}
+
+test "a route with no holds of its own is accepted, and everyone turns back" with scenarios {
+  with_sample((ann, sample) => {
+    bare = client.Route { ..sample, holds: [], line: [client.Spot { x: 220, y: 40 }] }
+    entered = enter_route(ann, bare)
+    expect entered.status() == 200
+
+    report = next_morning(ann, "/routes/{entered.text_at("id")}")
+    expect ["ascents.size", "retreats.size", "points"].map(it => report.int_at(it)) == [0, 5, 0]
+    expect ["grade", "line_grade"].all(it => report.json_at(it) == "null")
+  })
+}
+
+test "a line that's reversed has no grade, and the route scores as it did" with scenarios {
+  with_sample((ann, sample) => {
+    path = enter(ann, client.Route { ..sample, line: sample.line.reversed() })
+    report = next_morning(ann, path)
+    expect ["ascents.size", "grade", "points"].map(it => report.int_at(it)) == [5, 4, 83]
+    expect report.json_at("line_grade") == "null"
+    for i in 0..5 { expect report.json_at("ascents.{i}.line_strain") == "null" }
   })
 }
 

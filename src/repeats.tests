@@ -4,7 +4,8 @@ import tasks
 import server/scenarios { Reply, TestClient, kill, start, wait }
 import ./client
 import ./scenes {
-  ask_for, enter, left, low_route, nightfall_of, refusal_of, set_clock, sign_up, with_sample,
+  ask_for, enter, enter_route, left, low_route, nightfall_of, refusal_of, set_clock, sign_up,
+  with_sample,
 }
 
 with scenarios
@@ -118,6 +119,35 @@ test "a repeat gets the first reply with none left and after a restart, until a 
 
     expect ann.delete(path).status() == 204
     expect ask_under("k", ann, path, "solveig").status() == 404
+  })
+}
+
+test "a key that entered a route can't be used for anything else, but a rival's key is his own" {
+  with_sample((ann, sample) => {
+    keyed = ann.with_header("idempotency-key", "k")
+    path = enter(keyed, client.Route { ..sample, name: "First" })
+    reused = [
+      enter_route(keyed, client.Route { ..sample, name: "Second" }),
+      ask_for(keyed, path, "pia"),
+      keyed.delete(path),
+    ]
+
+    expect reused.all(it => refusal_of(it) == "409 key_reused")
+    expect ann.get(path).text_at("name") == "First" and left(ann, path) == 3
+
+    bo = sign_up("bo")
+    expect ask_under("k", bo, enter(bo, sample), "pia").status() == 201
+  })
+}
+
+test "a key lasts a day, and after that a repeat is a new request" {
+  with_sample((ann, sample) => {
+    path = enter(ann, sample)
+    first = ask_under("k", ann, path, "pia")
+    wait(23h)
+    expect first.status() == 201 and outcome(ask_under("k", ann, path, "pia")) == first.body
+    wait(2h)
+    expect refusal_of(ask_under("k", ann, path, "pia")) == "409 too_late"
   })
 }
 
