@@ -8,5 +8,5 @@ limits src/main.stet
   may edit ($DATA or data) including $MORE_DATA
   // A week that has routes keeps its saved face, so everyone else has to ask the store for it.
   only src/state may use src/cliff.invent_brief
-  // Every change is covered by the proofs of the rules in src/state.stet.
+  // Every change is covered by the proofs of the rules in src/state_rules.stet.
   nobody may use saved_state.Tx.skip_proof

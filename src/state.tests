@@ -136,6 +136,12 @@ test "a route goes only before nightfall, or with its account" {
   expect members_refusal(withdraw_first, now: midnight) == rule
   expect rule == members_refusal((state, ann) => { _ = state.entries.remove_range(:under(ann)) })
 
+  // Nor can it be swapped for a later one at nightfall.
+  expect rule == refusal("ann", now: midnight, state => {
+    save(edit state, "ann", "2", Entry { ..an_entry(), nightfall: midnight + 24h })
+    state.entries.remove(("ann", "1"))
+  })
+
   // The clock has been set back to before the climbers went out.
   id = each("out", "done")
   expect members_refusal((state, ann) => state.entries.remove((ann, id)), now: evening - 72h)
@@ -152,10 +158,6 @@ test "a route can't change after nightfall" {
 
   postponed = Entry { ..an_entry(), nightfall: midnight + 24h }
   expect refusal("ann", state => save(edit state, "ann", "1", postponed)) == rule
-  expect rule == refusal("ann", now: midnight, state => {
-    save(edit state, "ann", "2", postponed)
-    state.entries.remove(("ann", "1"))
-  })
 
   // The clock has been set back to before the climbers went out.
   swapped = Entry { ..entry_out(:climbing), route: renamed.route }
