@@ -90,10 +90,9 @@ pub data Forerun is Json {
 // All that a setter can find out about a route that has been climbed.
 pub data Audit { week: Week, route: Route, replays: List<Replay>, report: Report }
 
-// Replays each climb up the route that was `sent`, works out the report from those moves alone, and
+// Replays each climb up the route that was sent, works out the report from those moves alone, and
 // expects the server's to be the same.
-pub fn audit(setter: TestClient, path: Str, sent: Str) -> Audit {
-  route = json.decode<Route>(sent)
+pub fn audit(setter: TestClient, path: Str, route: Route) -> Audit {
   expect json.decode<Route>(setter.get(path).body) == route
   week = json.decode<Week>(setter.get("/weeks/{route.week}").body)
   climbers = json.decode<List<Climber>>(setter.get("/climbers").json_at("climbers"))

@@ -3,9 +3,10 @@ import tasks
 import time
 import server/scenarios { Reply, TestClient, anonymous, kill, move_clock, start }
 import ./client
+import ./scene_routes { low_route, sample_named, slopers, whole_kit, with_kinds }
 import ./scenes {
-  ask_for, enter, left, log_in, low_route, next_morning, refusal_of, sample_named, set_clock,
-  sign_up, wait_for_report, whole_kit, with_kinds, with_sample,
+  ask_for, enter, left, log_in, next_morning, refusal_of, set_clock, sign_up, wait_for_report,
+  with_sample,
 }
 
 with scenarios
@@ -68,7 +69,7 @@ test "a crux that the night's climbers skip still shows in the line's grade" {
 
 test "a forerun says where a climber wasn't strong enough" {
   with_sample((ann, sample) => {
-    route = with_kinds(sample, it => if it.kind == "jug" { "sloper" } else { it.kind })
+    route = slopers(sample)
     path = enter(ann, route)
     solveig = audited(ann, path, route, "solveig")
     expect not solveig.is_ascent and strains(solveig) == (37, 328)
@@ -271,7 +272,7 @@ test "foreruns of routes with a whole kit keep to the line, and agree with the r
   with_sample((_, _) => {
     move_clock(168h * seed)
     setter = log_in("ann")
-    route = json.decode<client.Route>(whole_kit(seed))
+    route = whole_kit(seed)
     ladder = client.Route { ..route, line: sample_named("The ladder").line }
     tried = if seed % 2 == 0 { route } else { ladder }
     path = enter(setter, tried)

@@ -12,59 +12,36 @@ import server/scenarios {
 import server/two_worlds
 import ./client { Audit }
 import ./client_svg
+import ./scene_routes { one_hold_at, sample_named, whole_kit, with_kinds, with_other_kinds }
 import ./scenes {
-  enter, enter_route, log_in, next_morning, refusal_of, sample_named, sign_up, wait_for_report,
-  whole_kit, with_sample, with_server, with_short_nights,
-}
-
-fn ladder_named(name: Str) -> Text {
-  anonymous().get("/weeks/current/sample").body.replace("The ladder", name)
-}
-
-// A route with one hold, for the week in which every scene starts.
-fn one_hold_at(x: Int, y: Int) -> Text {
-  spot = json.object().put("x", x).put("y", y)
-  (hold, line) = ((copy spot).put("kind", "jug").finish(), spot.finish())
-  """
-    \{"week": "2027-03-01", "name": "Arete", "holds": [{hold}], "line": [{line}]}
-    """
-}
-
-// That route with a chip, and one of each other kind, in a row that's too high to reach.
-fn one_of_each_kind() -> Text {
-  kinds = ["chip", "rung", "edge", "pocket", "sloper", "crimp"]
-  row = List.filled_by(kinds.size, i => {
-    json.object().put("x", 200 + 30 * i).put("y", 740).put("kind", kinds[i]).finish()
-  })
-
-  one_hold_at(80, 170).replace(`"holds": [`, "\"holds\": [{row.join(", ")}, ")
+  ask_for, enter, enter_route, log_in, next_morning, path_of, refusal_of, sign_up, wait_for_report,
+  with_sample, with_server, with_short_nights,
 }
 
 test "a setter has one route for each night, which they can change until nightfall" with scenarios {
   with_server(() => {
     ann = sign_up("ann")
-    first = ann.put("/routes/tonight", ladder_named("First try"))
+    first = enter_route(ann, sample_named("First try"))
     expect first.text_at("nightfall") == "2027-03-02T00:00:00.000Z"
-    expect ann.put("/routes/tonight", ladder_named("Monday")).text_at("id") == first.text_at("id")
+    expect enter_route(ann, sample_named("Monday")).text_at("id") == first.text_at("id")
 
     wait(day)
-    expect ann.put("/routes/tonight", ladder_named("Tuesday")).status() == 200
+    expect enter_route(ann, sample_named("Tuesday")).status() == 200
     kill()
     start([])
     newest = ann.get("/routes?limit=1")
     expect newest.text_at("routes.0.name") == "Tuesday"
     expect ann.get("/routes?from={newest.text_at("next")}").text_at("routes.0.name") == "Monday"
-    expect ann.get("/routes/{first.text_at("id")}").text_at("name") == "Monday"
-    expect sign_up("bo").get("/routes/{first.text_at("id")}").status() == 404
+    expect ann.get(path_of(first)).text_at("name") == "Monday"
+    expect sign_up("bo").get(path_of(first)).status() == 404
   })
 }
 
 test "routes that are sent at the same time leave one for each setter" with scenarios {
   with_server(() => {
     setters = [sign_up("ann"), sign_up("bo")]
-    body = ladder_named("Arete")
-    replies =
-      simulate(only: [], () => tasks.map_index(4, i => setters[i % 2].put("/routes/tonight", body)))
+    route = sample_named("Arete")
+    replies = simulate(only: [], () => tasks.map_index(4, i => enter_route(setters[i % 2], route)))
     expect replies.all(reply => reply.status() == 200)
     expect setters.all(setter => setter.get("/routes").int_at("routes.size") == 1)
   })
@@ -76,19 +53,22 @@ test "a route is refused with the reason, if it's in weak rock, off the face, ea
     ann = sign_up("ann")
     week = ann.get("/weeks/current")
     (x, y) = (week.int_at("face.weak_patches.0.x"), week.int_at("face.weak_patches.0.y"))
-    weak = ann.put("/routes/tonight", one_hold_at(x, y))
+    weak = enter_route(ann, one_hold_at(x, y))
     expect weak.status() == 422 and weak.text_at("error") == "weak_rock"
     expect weak.text_at("message") == "holds[0] is in weak rock"
-    expect ann.put("/routes/tonight", one_hold_at(401, 170)).status() == 400
+    expect enter_route(ann, one_hold_at(401, 170)).status() == 400
 
-    early = ann.put("/routes/tonight", one_hold_at(80, 170).replace("03-01", "03-08"))
+    route = one_hold_at(80, 170)
+    early = enter_route(ann, client.Route { ..route, week: "2027-03-08" })
     expect early.status() == 409 and early.text_at("error") == "week_not_open"
 
     wait(cliff.week_end(cliff.week_at(Clock.now())) - Clock.now())
-    late = log_in("ann").put("/routes/tonight", one_hold_at(80, 170))
+    late = enter_route(log_in("ann"), route)
     expect late.status() == 409 and late.text_at("error") == "week_not_open"
   })
 }
+
+fn jug_at(y: Int) -> client.Hold { client.Hold { x: 20, y, kind: "jug" } }
 
 fn expect_badly_set(reply: Reply, code: Str, message: Str) {
   expect refusal_of(reply) == "422 {code}" and reply.text_at("message") == message
@@ -97,15 +77,13 @@ fn expect_badly_set(reply: Reply, code: Str, message: Str) {
 test "a refusal names the hold that's too high or too close, or that the line repeats"
     with scenarios {
   with_sample((ann, sample) => {
-    [high, low, near, clear] = [741, 300, 329, 330].map(y => client.Hold { x: 20, y, kind: "jug" })
-      else panic("there are four")
-    too_high = client.Route { ..sample, holds: [high], line: [high.spot()] }
     expect_badly_set(
-      enter_route(ann, too_high),
+      enter_route(ann, one_hold_at(20, 741)),
       "out_of_bounds",
       "holds[0] is too near the ground or the top",
     )
 
+    (low, near, clear) = (jug_at(300), jug_at(329), jug_at(330))
     crowded = client.Route { ..sample, holds: [low, near], line: [low.spot()] }
     expect_badly_set(enter_route(ann, crowded), "too_close", "holds[1] is under 30 cm from another")
     spaced = client.Route { ..crowded, holds: [low, clear] }
@@ -147,20 +125,15 @@ test "a week is shown once it has begun, and stays as it was" with scenarios {
 
 test "a week's sample can be entered as it is" with scenarios {
   with_server(() => {
-    expect sign_up("ann").put("/routes/tonight", ladder_named("Mine")).status() == 200
+    expect enter_route(sign_up("ann"), sample_named("Mine")).status() == 200
     expect anonymous().get("/climbers").int_at("climbers.size") == 5
   })
-}
-
-// Returns the path of the route.
-fn enter_ladder(setter: TestClient, name: Str = "Arete") -> Text {
-  "/routes/{setter.put("/routes/tonight", ladder_named(name)).text_at("id")}"
 }
 
 test "overnight, the climbers go up a route and its setter gets their report" with scenarios {
   with_server(() => {
     ann = sign_up("ann")
-    path = enter_ladder(ann)
+    path = enter(ann, sample_named("Arete"))
     wait(14 * hour)
     expect ann.get(path).text_at("status") == "waiting"
     expect ann.get("{path}/report").text_at("error") == "not_climbed_yet"
@@ -193,7 +166,7 @@ test "a route with no holds of its own is accepted, and everyone turns back" wit
     entered = enter_route(ann, bare)
     expect entered.status() == 200
 
-    report = next_morning(ann, "/routes/{entered.text_at("id")}")
+    report = next_morning(ann, path_of(entered))
     expect ["ascents.size", "retreats.size", "points"].map(it => report.int_at(it)) == [0, 5, 0]
     expect ["grade", "line_grade"].all(it => report.json_at(it) == "null")
   })
@@ -212,7 +185,7 @@ test "a line that's reversed has no grade, and the route scores as it did" with 
 test "a night that the server misses is made up, on that week's face" with scenarios {
   with_server(() => {
     ann = sign_up("ann")
-    path = enter_ladder(ann)
+    path = enter(ann, sample_named("Arete"))
     kill()
     wait(8 * day)
     start([])
@@ -223,11 +196,11 @@ test "a night that the server misses is made up, on that week's face" with scena
 test "a climbed route can't be replaced by setting the clock back" with scenarios {
   with_server(() => {
     ann = sign_up("ann")
-    path = enter_ladder(ann)
+    path = enter(ann, sample_named("Arete"))
     wait(15 * hour)
     report = wait_for_report(ann, path)
     move_clock(-2h)
-    expect ann.put("/routes/tonight", one_hold_at(80, 170)).text_at("error") == "too_late"
+    expect enter_route(ann, one_hold_at(80, 170)).text_at("error") == "too_late"
     expect ann.get("{path}/report").body == report.body
   })
 }
@@ -238,13 +211,13 @@ test "whatever fails overnight, an acknowledged route gets its report" with scen
   with_short_nights(() => {
     ann = sign_up("ann")
     entered = simulate(() => {
-      reply = ann.put("/routes/tonight", one_hold_at(80, 170))
+      reply = enter_route(ann, one_hold_at(80, 170))
       wait(70s)
       reply
     })
 
     if entered.end is :status(200) {
-      report = wait_for_report(ann, "/routes/{entered.text_at("id")}")
+      report = wait_for_report(ann, path_of(entered))
       expect report.json_at("grade") == "null" and report.int_at("retreats.size") == 5
     }
   })
@@ -262,7 +235,7 @@ fn is_within(reply: Reply, length: Str, a: Str, b: Str) -> Bool {
 test "each ascent that's sent can be replayed hold by hold" with scenarios {
   with_short_nights(() => {
     ann = sign_up("ann")
-    path = enter_ladder(ann)
+    path = enter(ann, sample_named("Arete"))
     (report, week, entry) = (wait_for_report(ann, path), ann.get("/weeks/current"), ann.get(path))
     expect ann.get("{path}/climbs/nobody").status() == 404
     for i in 0..5 {
@@ -293,8 +266,8 @@ test "each ascent that's sent can be replayed hold by hold" with scenarios {
 }
 
 // Enters a route, and checks all that's said about it once it has been climbed.
-fn enter_and_audit(setter: TestClient, route: Str) -> Audit {
-  path = "/routes/{setter.put("/routes/tonight", route).text_at("id")}"
+fn enter_and_audit(setter: TestClient, route: client.Route) -> Audit {
+  path = enter(setter, route)
   _ = wait_for_report(setter, path)
   audit = client.audit(setter, path, route)
   client_svg.expect_picture_of_report(setter.get("{path}/picture").body, audit)
@@ -342,9 +315,10 @@ test "a chip can be placed, but it can't be in the line, and nobody can place gr
     with scenarios {
   with_server(() => {
     ann = sign_up("ann")
-    expect ann.put("/routes/tonight", one_of_each_kind()).text_at("holds.0.kind") == "chip"
+    expect enter_route(ann, with_other_kinds(one_hold_at(80, 170))).text_at("holds.0.kind")
+      == "chip"
     for (kind, code) in [("chip", "bad_line"), ("ground", "not_in_kit")] {
-      refusal = ann.put("/routes/tonight", one_hold_at(80, 170).replace("jug", kind))
+      refusal = enter_route(ann, with_kinds(one_hold_at(80, 170), _ => kind))
       expect refusal.status() == 422 and refusal.text_at("error") == code
     }
 
@@ -361,15 +335,15 @@ fn rows_of(standings: Reply) -> List<Text> {
 test "the standings rank each setter's best route of the week" with scenarios {
   with_short_nights(() => {
     (ann, bo, cy) = (sign_up("ann"), sign_up("bo"), sign_up("cy"))
-    _ = cy.put("/routes/tonight", one_hold_at(80, 170))
-    _ = bo.put("/routes/tonight", one_hold_at(80, 170))
-    points = wait_for_report(ann, enter_ladder(ann, "First")).int_at("points")
+    _ = enter_route(cy, one_hold_at(80, 170))
+    _ = enter_route(bo, one_hold_at(80, 170))
+    points = wait_for_report(ann, enter(ann, sample_named("First"))).int_at("points")
     expect points > 0
 
     // Ann does worse and then as well as before, and Bo catches up with her.
-    _ = ann.put("/routes/tonight", one_hold_at(80, 170))
-    _ = wait_for_report(bo, enter_ladder(bo, "Better"))
-    _ = wait_for_report(ann, enter_ladder(ann, "Again"))
+    _ = enter_route(ann, one_hold_at(80, 170))
+    _ = wait_for_report(bo, enter(bo, sample_named("Better")))
+    _ = wait_for_report(ann, enter(ann, sample_named("Again")))
     standings = cy.get("/weeks/current/standings")
     expect rows_of(standings) == ["1 ann First", "1 bo Better", "3 cy Arete"]
     expect standings.int_at("standings.0.points") == points
@@ -439,7 +413,7 @@ test "a name of any other kind is kept as it was sent" with scenarios {
 test "a name that's refused leaves tonight's route to be climbed" with scenarios {
   with_short_nights(() => {
     (ann, first) = (sign_up("ann"), sample_named("First"))
-    path = "/routes/{enter_route(ann, first).text_at("id")}"
+    path = enter(ann, first)
     second = client.Route { ..first, name: "Sec\nond", line: first.line[1..] }
     expect_bad_name(enter_route(ann, second), unprintable_message)
 
@@ -504,14 +478,18 @@ fn plain_standings(results: [Result], week: Str) -> List<Row> {
   })
 }
 
-// Each setter enters up to two routes. Returns the path and the body of the last that each sent.
-fn enter_for_tonight(setters: [Text], night: Int, edit rng: random.Rng) -> Map<Text, (Text, Text)> {
-  var entered = Map<Text, (Text, Text)>()
+// Each setter enters up to two routes. Returns the last that each sent, with its path.
+fn enter_for_tonight(
+  setters: [Text],
+  night: Int,
+  edit rng: random.Rng,
+) -> Map<Text, (Text, client.Route)> {
+  var entered = Map<Text, (Text, client.Route)>()
   for name in setters {
     for try_number in 0..rng.below(3) {
       seed = rng.below(3)  // With so few routes, setters often tie.
-      route = whole_kit(seed).replace("Route {seed}", "{name} {night}.{try_number}")
-      entered[name] = ("/routes/{log_in(name).put("/routes/tonight", route).text_at("id")}", route)
+      route = client.Route { ..whole_kit(seed), name: "{name} {night}.{try_number}" }
+      entered[name] = (enter(log_in(name), route), route)
     }
   }
 
@@ -569,9 +547,9 @@ fn expect_standings(reader: TestClient, results: [Result], week: Str) {
 test "a setter who leaves as night falls is gone from the standings" with scenarios {
   with_short_nights(() => {
     (ann, bo) = (sign_up("ann"), sign_up("bo"))
-    _ = wait_for_report(ann, enter_ladder(ann))
-    entered = ann.put("/routes/tonight", one_hold_at(80, 170))
-    path = "/routes/{bo.put("/routes/tonight", one_hold_at(80, 170)).text_at("id")}"
+    _ = wait_for_report(ann, enter(ann, sample_named("Arete")))
+    entered = enter_route(ann, one_hold_at(80, 170))
+    path = enter(bo, one_hold_at(80, 170))
     nightfall = time.parse(entered.text_at("nightfall")) else panic("that's a time")
     wait(nightfall - Clock.now())
     expect simulate(only: [], () => ann.delete("/me").status()) == 204
@@ -584,7 +562,7 @@ test "a setter who leaves as night falls is gone from the standings" with scenar
 test "whoever takes a leaver's name gets nothing from the route that was waiting" with scenarios {
   with_short_nights(() => {
     leaver = sign_up("ann")
-    path = enter_ladder(leaver)
+    path = enter(leaver, sample_named("Arete"))
     expect leaver.delete("/me").status() == 204
     ann = sign_up("ann")
     wait(2m)
@@ -600,7 +578,7 @@ test "a face and a climbed route can be drawn, and a route's name can't add mark
     expect face.body.count(">weak<") == 5
 
     ann = sign_up("ann")
-    path = enter_ladder(ann, "<script>")
+    path = enter(ann, sample_named("<script>"))
     grade = wait_for_report(ann, path).int_at("grade")
     svg = ann.get("{path}/picture").body
     expect svg.contains("&lt;script&gt;: grade {grade}") and not svg.contains("<script")
@@ -611,15 +589,14 @@ test "a face and a climbed route can be drawn, and a route's name can't add mark
 // The next tests find each handler by themselves, starting from this setter.
 fn set_up_setter(name: Str) -> Customer {
   (owner, spare) = (sign_up(name), log_in(name))
-  entered = owner.put("/routes/tonight", one_of_each_kind().replace("Arete", name))
-  path = "/routes/{entered.text_at("id")}"
-  expect owner.post("{path}/foreruns", `{"climber": "pia"}`).status() == 201
+  path = enter(owner, with_other_kinds(one_hold_at(80, 170, name)))
+  expect ask_for(owner, path, "pia").status() == 201
   wait(60s)
   _ = wait_for_report(owner, path)
   expect owner.get("{path}/climbs/pia").status() == 200
-  expect owner.delete(enter_ladder(owner, name)).status() == 204
-  waiting = owner.put("/routes/tonight", one_hold_at(80, 170).replace("Arete", name)).text_at("id")
-  expect owner.post("/routes/{waiting}/foreruns", `{"climber": "pia"}`).status() == 201
+  expect owner.delete(enter(owner, sample_named(name))).status() == 204
+  waiting = enter(owner, one_hold_at(80, 170, name))
+  expect ask_for(owner, waiting, "pia").status() == 201
   Customer { people: [owner], leavers: [(spare, spare.new_request("POST", "/logout", ""))] }
 }
 
@@ -635,11 +612,11 @@ test "a rival can't tell that a route is waiting for the night" with scenarios {
     _ = worlds.secretly(
       owner: ann,
       outsiders: [bo, anonymous()],
-      () => ann.put("/routes/tonight", one_hold_at(80, 170).replace("Arete", "Secret")),
+      () => enter_route(ann, one_hold_at(80, 170, "Secret")),
     )
 
     // A hold where Ann has one isn't refused as too close.
-    expect bo.put("/routes/tonight", one_hold_at(80, 170)).status() == 200
+    expect enter_route(bo, one_hold_at(80, 170)).status() == 200
     worlds.also_get(["/routes?limit=1", "/weeks/current/standings"])
   })
 }
@@ -648,9 +625,7 @@ test "a rival can't tell that a route has been forerun" with scenarios {
   set_time_limit(5m)
   two_worlds.run(with_server, worlds => {
     (ann, bo) = (sign_up("ann"), sign_up("bo"))
-    paths = [ann, bo].map(setter => {
-      "/routes/{setter.put("/routes/tonight", one_hold_at(80, 170)).text_at("id")}/foreruns"
-    })
+    paths = [ann, bo].map(setter => { "{enter(setter, one_hold_at(80, 170))}/foreruns" })
 
     _ = worlds.secretly(
       owner: ann,
@@ -671,14 +646,14 @@ test "a rival can't tell where a climbed route's holds are" with scenarios {
     entered = worlds.secretly_either(
       owner: ann,
       outsiders: [bo, anonymous()],
-      () => ann.put("/routes/tonight", one_hold_at(80, 170)),
-      () => ann.put("/routes/tonight", one_of_each_kind().replace("170", "180")),
+      () => enter_route(ann, one_hold_at(80, 170)),
+      () => enter_route(ann, with_other_kinds(one_hold_at(80, 180))),
     )
 
-    own = "/routes/{bo.put("/routes/tonight", one_hold_at(80, 170)).text_at("id")}"
+    own = enter(bo, one_hold_at(80, 170))
     wait(2m)
     expect bo.get("/weeks/current/standings").int_at("standings.size") == 2
-    path = "/routes/{entered.text_at("id")}"
+    path = path_of(entered)
     expect [path, own].map(it => bo.delete(it).status()) == [404, 409]
     worlds.also_get(["{path}/climbs/pia", "{own}/climbs/pia", "/weeks/current/standings?limit=1"])
   })

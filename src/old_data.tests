@@ -3,7 +3,8 @@
 import time
 import server/scenarios { as_user, becomes_true, hour, kill, move_clock, start, wait }
 import ./main
-import ./scenes { enter, left, refusal_of, sample_named }
+import ./scene_routes { sample_named }
+import ./scenes { enter, enter_route, left, refusal_of }
 
 const old_files = embed "../test/old_data/"
 const old_routes: Str = embed "../test/old_replies/routes.json"
@@ -40,8 +41,7 @@ test "a route that was saved under a blank or unprintable name keeps it" with sc
     expect bo.get("/weeks/current/standings").json_at("standings") == standings
 
     // He can't enter that name again.
-    again =
-      bo.put("/routes/tonight", bo.get("/weeks/current/sample").body.replace("The ladder", " "))
+    again = enter_route(bo, sample_named(" "))
     expect again.text_at("error") == "bad_name" and bo.get("/routes").body == old_routes
 
     wait(11 * hour)

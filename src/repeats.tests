@@ -3,9 +3,9 @@
 import tasks
 import server/scenarios { Reply, TestClient, kill, start, wait }
 import ./client
+import ./scene_routes { low_route }
 import ./scenes {
-  ask_for, enter, enter_route, left, low_route, nightfall_of, refusal_of, set_clock, sign_up,
-  with_sample,
+  ask_for, enter, enter_route, left, nightfall_of, refusal_of, set_clock, sign_up, with_sample,
 }
 
 with scenarios

@@ -1,13 +1,11 @@
-// Steps for the tests that run the real server.
+// Steps for the scenes, which are the tests that run the real server on a simulated network, disk
+// and clock. scene_routes.tests has the routes that they enter.
 import json
-import random
 import time
 import server/scenarios { Reply, TestClient, anonymous, as_user, becomes_true, move_clock }
 import ./client
-import ./cliff
-import ./entries
-import ./fixtures
 import ./main
+import ./scene_routes { sample_named }
 
 pub fn with_server(scenario: fn()) { scenarios.run(main.main, scenario) }
 
@@ -22,22 +20,6 @@ pub fn sign_up(name: Str) -> TestClient {
 pub fn log_in(name: Str) -> TestClient {
   as_user(name)
     .with_login(anonymous().post("/login", "name={name}&password={name}+password", :form))
-}
-
-pub fn sample_named(name: Str) -> client.Route {
-  client.Route { ..json.decode<client.Route>(anonymous().get("/weeks/current/sample").body), name }
-}
-
-pub fn enter_route(setter: TestClient, route: client.Route) -> Reply {
-  setter.put("/routes/tonight", json.encode(route))
-}
-
-// The body of a request that enters a route with this week's whole kit.
-pub fn whole_kit(seed: Int) -> Text {
-  var rng = random.new(seed)
-  week = cliff.week_at(Clock.now())
-  route = fixtures.whole_kit_route(cliff.invent_brief(week), edit rng)
-  json.encode(entries.NewRoute { week, name: "Route {seed}", holds: route.holds, line: route.line })
 }
 
 pub fn wait_for_report(setter: TestClient, path: Str) -> Reply {
@@ -56,9 +38,15 @@ pub fn with_sample(scenario: fn(TestClient, client.Route)) {
   })
 }
 
-// Returns the path of the route.
+pub fn enter_route(setter: TestClient, route: client.Route) -> Reply {
+  setter.put("/routes/tonight", json.encode(route))
+}
+
+// The path of the route that a reply shows.
+pub fn path_of(entered: Reply) -> Text { "/routes/{entered.text_at("id")}" }
+
 pub fn enter(setter: TestClient, route: client.Route) -> Text {
-  "/routes/{enter_route(setter, route).text_at("id")}"
+  path_of(enter_route(setter, route))
 }
 
 pub fn ask_for(setter: TestClient, path: Str, climber: Str) -> Reply {
@@ -76,13 +64,4 @@ pub fn next_morning(setter: TestClient, path: Str) -> Reply {
   wait_for_report(setter, path)
 }
 
-pub fn with_kinds(route: client.Route, kind: fn(client.Hold) -> Text) -> client.Route {
-  client.Route { ..route, holds: route.holds.map(it => client.Hold { ..it, kind: kind(it) }) }
-}
-
 pub fn refusal_of(reply: Reply) -> Text { "{reply.status()} {reply.text_at("error")}" }
-
-// The sample's first holds, which are quick to climb.
-pub fn low_route(sample: client.Route, line_size: Size = 2) -> client.Route {
-  client.Route { ..sample, holds: sample.holds[..5], line: sample.line[..line_size] }
-}

@@ -2,16 +2,13 @@
 import tasks
 import server/scenarios { Reply, TestClient, anonymous, kill, move_clock, power_loss, start, wait }
 import ./client
+import ./scene_routes { low_route, slopers }
 import ./scenes {
-  ask_for, enter, left, low_route, next_morning, nightfall_of, refusal_of, set_clock, sign_up,
-  wait_for_report, with_kinds, with_sample,
+  ask_for, enter, left, next_morning, nightfall_of, refusal_of, set_clock, sign_up, wait_for_report,
+  with_sample,
 }
 
 with scenarios
-
-fn slopers(sample: client.Route) -> client.Route {
-  with_kinds(sample, it => if it.kind == "jug" { "sloper" } else { it.kind })
-}
 
 fn paths_of(setter: TestClient) -> List<Text> {
   list = setter.get("/routes")
