@@ -87,6 +87,8 @@ pub data Forerun is Json {
   stopped_by: Text?,
 }
 
+pub data Standing is Json { rank: Int, setter: Text, route: Text, grade: Int?, points: Int }
+
 // All that a setter can find out about a route that has been climbed.
 pub data Audit { week: Week, route: Route, replays: List<Replay>, report: Report }
 

@@ -1,9 +1,12 @@
-// Faces and routes for tests to build on.
+// Times, faces and routes for tests to build on.
 import random
+import time
 import ./cliff { Brief, Kit }
 import ./rock { Across, Band, Face, Hold, Kind, Stance, Up }
 import ./route { Route, Spot }
 import ./sample
+
+pub fn moment(text: Str) -> Moment { time.parse(text) else panic("that's a time") }
 
 pub fn jug(x: Across, y: Up) -> Hold { Hold { x, y, kind: :jug } }
 

@@ -1,12 +1,11 @@
 // These tests run the real server, and check each forerun with a setter's own client.
 import tasks
-import time
 import server/scenarios { Reply, TestClient, anonymous, kill, move_clock, start }
 import ./client
 import ./scene_routes { low_route, sample_named, slopers, whole_kit, with_kinds }
 import ./scenes {
-  ask_for, enter, left, log_in, next_morning, refusal_of, set_clock, sign_up, wait_for_report,
-  with_sample,
+  ask_for, enter, left, log_in, next_morning, nightfall_of, refusal_of, set_clock, sign_up,
+  standings_for, wait_for_report, with_sample,
 }
 
 with scenarios
@@ -198,7 +197,7 @@ test "a repeat under an idempotency key gets the first reply, even for the last 
 test "from nightfall no forerun is left, even if the clock is set back" {
   with_sample((ann, sample) => {
     path = enter(ann, low_route(sample))
-    nightfall = time.parse(ann.get(path).text_at("nightfall")) else panic("that's a time")
+    nightfall = nightfall_of(ann, path)
     set_clock(nightfall - 1s)
     expect ask_for(ann, path, "pia").status() == 201 and left(ann, path) == 2
 
@@ -260,9 +259,9 @@ test "foreruns make no difference to a route, its report or the standings" {
     entered = ann.get(tried).body
     use_all(ann, tried)
     expect ann.get(tried).body == entered
-    expect ann.get("/weeks/current/standings").int_at("standings.size") == 0
+    expect standings_for(ann).is_empty()
     expect next_morning(ann, tried).body == wait_for_report(bo, untried).body
-    expect ann.get("/weeks/current/standings").int_at("standings.1.rank") == 1
+    expect standings_for(ann).map(it => it.rank) == [1, 1]
   })
 }
 

@@ -2,7 +2,6 @@
 import json
 import random
 import tasks
-import time
 import server/access_test { Customer }
 import server/request_search
 import server/scenarios {
@@ -14,8 +13,8 @@ import ./client { Audit }
 import ./client_svg
 import ./scene_routes { one_hold_at, sample_named, whole_kit, with_kinds, with_other_kinds }
 import ./scenes {
-  ask_for, enter, enter_route, log_in, next_morning, path_of, refusal_of, sign_up, wait_for_report,
-  with_sample, with_server, with_short_nights,
+  ask_for, enter, enter_route, log_in, next_morning, nightfall_of, path_of, refusal_of, sign_up,
+  standing, standings_for, wait_for_report, with_sample, with_server, with_short_nights,
 }
 
 test "a setter has one route for each night, which they can change until nightfall" with scenarios {
@@ -326,34 +325,32 @@ test "a chip can be placed, but it can't be in the line, and nobody can place gr
   })
 }
 
-fn rows_of(standings: Reply) -> List<Text> {
-  List.filled_by(standings.int_at("standings.size"), i => {
-    ["rank", "setter", "route"].map(field => standings.text_at("standings.{i}.{field}")).join(" ")
-  })
-}
-
 test "the standings rank each setter's best route of the week" with scenarios {
   with_short_nights(() => {
     (ann, bo, cy) = (sign_up("ann"), sign_up("bo"), sign_up("cy"))
     _ = enter_route(cy, one_hold_at(80, 170))
     _ = enter_route(bo, one_hold_at(80, 170))
-    points = wait_for_report(ann, enter(ann, sample_named("First"))).int_at("points")
+    first = wait_for_report(ann, enter(ann, sample_named("First")))
+    (grade, points) = (first.int_at("grade"), first.int_at("points"))
     expect points > 0
 
     // Ann does worse and then as well as before, and Bo catches up with her.
     _ = enter_route(ann, one_hold_at(80, 170))
     _ = wait_for_report(bo, enter(bo, sample_named("Better")))
     _ = wait_for_report(ann, enter(ann, sample_named("Again")))
-    standings = cy.get("/weeks/current/standings")
-    expect rows_of(standings) == ["1 ann First", "1 bo Better", "3 cy Arete"]
-    expect standings.int_at("standings.0.points") == points
+    expect standings_for(cy) == [
+      standing(1, "ann", "First", grade, points),
+      standing(1, "bo", "Better", grade, points),
+      standing(3, "cy", "Arete"),
+    ]
 
     next = cy.get("/weeks/current/standings?limit=2").text_at("next")
-    expect rows_of(cy.get("/weeks/current/standings?from={next}")) == ["3 cy Arete"]
+    expect standings_for(cy, from: next) == [standing(3, "cy", "Arete")]
 
+    as_it_ended = cy.get("/weeks/current/standings").body
     wait(7 * day)
-    expect rows_of(log_in("cy").get("/weeks/current/standings")).is_empty()
-    expect log_in("cy").get("/weeks/2027-03-01/standings").body == standings.body
+    expect standings_for(log_in("cy")).is_empty()
+    expect log_in("cy").get("/weeks/2027-03-01/standings").body == as_it_ended
   })
 }
 
@@ -420,7 +417,7 @@ test "a name that's refused leaves tonight's route to be climbed" with scenarios
     expect wait_for_report(ann, path).text_at("route") == "First"
     routes = ann.get("/routes").json_at("routes")
     expect json.decode<List<client.Route>>(routes) == [first]
-    expect rows_of(ann.get("/weeks/current/standings")) == ["1 ann First"]
+    expect standings_for(ann).map(it => (it.rank, it.setter, it.route)) == [(1, "ann", "First")]
   })
 }
 
@@ -460,16 +457,14 @@ test "a name of the wrong length is a bad request, whatever is in it" with scena
 // A route that has been climbed, with its report as it was first sent.
 data Result { setter: Text, week: Text, night: Int, path: Text, report: client.Report }
 
-data Row is json.Json { rank: Int, setter: Text, route: Text, grade: Int?, points: Int }
-
 // `results` are in the order of their nights.
-fn plain_standings(results: [Result], week: Str) -> List<Row> {
+fn plain_standings(results: [Result], week: Str) -> List<client.Standing> {
   var best = List<Result>()
   for result in results.filter(it => it.week == week).sorted_by(it => -it.report.points) {
     if not best.any(it => it.setter == result.setter) { best.push(result) }
   }
 
-  best.map(it => Row {
+  best.map(it => client.Standing {
     rank: 1 + best.count(other => other.report.points > it.report.points),
     setter: it.setter,
     route: it.report.route,
@@ -537,7 +532,7 @@ test "from Friday to Tuesday, reports and standings agree with a plain list" wit
 
 // The spec doesn't order those who tie on the same night, so that's left open.
 fn expect_standings(reader: TestClient, results: [Result], week: Str) {
-  rows = json.decode<List<Row>>(reader.get("/weeks/{week}/standings").json_at("standings"))
+  rows = standings_for(reader, week)
   expect rows.sorted_by(it => it.setter)
     == plain_standings(results, week).sorted_by(it => it.setter)
   night_of = Map.of(results, it => (it.report.route, it.night))
@@ -548,14 +543,13 @@ test "a setter who leaves as night falls is gone from the standings" with scenar
   with_short_nights(() => {
     (ann, bo) = (sign_up("ann"), sign_up("bo"))
     _ = wait_for_report(ann, enter(ann, sample_named("Arete")))
-    entered = enter_route(ann, one_hold_at(80, 170))
+    waiting = enter(ann, one_hold_at(80, 170))
     path = enter(bo, one_hold_at(80, 170))
-    nightfall = time.parse(entered.text_at("nightfall")) else panic("that's a time")
-    wait(nightfall - Clock.now())
+    wait(nightfall_of(ann, waiting) - Clock.now())
     expect simulate(only: [], () => ann.delete("/me").status()) == 204
     _ = wait_for_report(bo, path)
     wait(60s)
-    expect rows_of(bo.get("/weeks/current/standings")) == ["1 bo Arete"]
+    expect standings_for(bo) == [standing(1, "bo", "Arete")]
   })
 }
 
@@ -567,7 +561,7 @@ test "whoever takes a leaver's name gets nothing from the route that was waiting
     ann = sign_up("ann")
     wait(2m)
     expect ann.get(path).status() == 404 and ann.get("/routes").int_at("routes.size") == 0
-    expect rows_of(ann.get("/weeks/current/standings")).is_empty()
+    expect standings_for(ann).is_empty()
   })
 }
 
@@ -625,16 +619,16 @@ test "a rival can't tell that a route has been forerun" with scenarios {
   set_time_limit(5m)
   two_worlds.run(with_server, worlds => {
     (ann, bo) = (sign_up("ann"), sign_up("bo"))
-    paths = [ann, bo].map(setter => { "{enter(setter, one_hold_at(80, 170))}/foreruns" })
+    paths = [ann, bo].map(setter => enter(setter, one_hold_at(80, 170)))
 
     _ = worlds.secretly(
       owner: ann,
       outsiders: [bo, anonymous()],
-      () => ann.post(paths[0], `{"climber": "pia"}`),
+      () => ask_for(ann, paths[0], "pia"),
     )
 
-    expect paths.map(path => bo.post(path, `{"climber": "pia"}`).status()) == [404, 201]
-    worlds.also_get(paths + ["/weeks/current/standings"])
+    expect paths.map(path => ask_for(bo, path, "pia").status()) == [404, 201]
+    worlds.also_get(paths.map(it => "{it}/foreruns") + ["/weeks/current/standings"])
   })
 }
 
@@ -652,7 +646,7 @@ test "a rival can't tell where a climbed route's holds are" with scenarios {
 
     own = enter(bo, one_hold_at(80, 170))
     wait(2m)
-    expect bo.get("/weeks/current/standings").int_at("standings.size") == 2
+    expect standings_for(bo).size == 2
     path = path_of(entered)
     expect [path, own].map(it => bo.delete(it).status()) == [404, 409]
     worlds.also_get(["{path}/climbs/pia", "{own}/climbs/pia", "/weeks/current/standings?limit=1"])

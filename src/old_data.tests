@@ -1,10 +1,10 @@
 // test/old_data is a data folder from the last release that took any name for a route, without its
 // padding. test/old_replies has what that release sent from it.
-import time
-import server/scenarios { as_user, becomes_true, hour, kill, move_clock, start, wait }
+import server/scenarios { as_user, becomes_true, hour, kill, start, wait }
+import ./fixtures { moment }
 import ./main
 import ./scene_routes { sample_named }
-import ./scenes { enter, enter_route, left, refusal_of }
+import ./scenes { enter, enter_route, left, refusal_of, set_clock }
 
 const old_files = embed "../test/old_data/"
 const old_routes: Str = embed "../test/old_replies/routes.json"
@@ -22,7 +22,7 @@ fn with_old_data(scenario: fn(scenarios.TestClient)) {
 fn with_data(files: [(Str, [u8])], token: Str, now: Str, scenario: fn(scenarios.TestClient)) {
   scenarios.run(main.main, autostart: false, () => {
     for (name, contents) in files { scenarios.write_file("data/{name}", contents) }
-    move_clock((time.parse(now) else panic("that's a time")) - Clock.now())
+    set_clock(moment(now))
     start([])
     scenario(as_user("bo").with_header("authorization", "Bearer {token}"))
   })

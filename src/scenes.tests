@@ -1,9 +1,9 @@
 // Steps for the scenes, which are the tests that run the real server on a simulated network, disk
 // and clock. scene_routes.tests has the routes that they enter.
 import json
-import time
 import server/scenarios { Reply, TestClient, anonymous, as_user, becomes_true, move_clock }
 import ./client
+import ./fixtures { moment }
 import ./main
 import ./scene_routes { sample_named }
 
@@ -33,7 +33,7 @@ pub fn set_clock(to: Moment) { move_clock(Duration.from_ms(to.ms() - Clock.now()
 // Runs a scene in the week of 2027-01-04, an hour before a nightfall.
 pub fn with_sample(scenario: fn(TestClient, client.Route)) {
   with_server(() => {
-    set_clock(time.parse("2027-01-05T23:00:00Z") else panic("that's a time"))
+    set_clock(moment("2027-01-05T23:00:00Z"))
     scenario(sign_up("ann"), sample_named("The ladder"))
   })
 }
@@ -56,7 +56,7 @@ pub fn ask_for(setter: TestClient, path: Str, climber: Str) -> Reply {
 pub fn left(setter: TestClient, path: Str) -> Int { setter.get("{path}/foreruns").int_at("left") }
 
 pub fn nightfall_of(setter: TestClient, path: Str) -> Moment {
-  time.parse(setter.get(path).text_at("nightfall")) else panic("that's a time")
+  moment(setter.get(path).text_at("nightfall"))
 }
 
 pub fn next_morning(setter: TestClient, path: Str) -> Reply {
@@ -65,3 +65,23 @@ pub fn next_morning(setter: TestClient, path: Str) -> Reply {
 }
 
 pub fn refusal_of(reply: Reply) -> Text { "{reply.status()} {reply.text_at("error")}" }
+
+pub fn standings_for(
+  reader: TestClient,
+  week: Str = "current",
+  from: Str = "",
+) -> List<client.Standing> {
+  page = reader.get("/weeks/{week}/standings?from={from}")
+  json.decode_strict<List<client.Standing>>(page.json_at("standings"))
+}
+
+// A row that's expected there. A route that nobody got up has no grade and no points.
+pub fn standing(
+  rank: Int,
+  setter: Str,
+  route: Str,
+  grade: Int? = none,
+  points: Int = 0,
+) -> client.Standing {
+  client.Standing { rank, setter, route, grade, points }
+}

@@ -4,8 +4,8 @@ import server/scenarios { Reply, TestClient, anonymous, kill, move_clock, power_
 import ./client
 import ./scene_routes { low_route, slopers }
 import ./scenes {
-  ask_for, enter, left, next_morning, nightfall_of, refusal_of, set_clock, sign_up, wait_for_report,
-  with_sample,
+  ask_for, enter, left, next_morning, nightfall_of, refusal_of, set_clock, sign_up, standing,
+  standings_for, wait_for_report, with_sample,
 }
 
 with scenarios
@@ -13,14 +13,6 @@ with scenarios
 fn paths_of(setter: TestClient) -> List<Text> {
   list = setter.get("/routes")
   List.filled_by(list.int_at("routes.size"), i => "/routes/{list.text_at("routes.{i}.id")}")
-}
-
-fn standings_for(reader: TestClient) -> List<Text> {
-  list = reader.get("/weeks/current/standings")
-  List.filled_by(list.int_at("standings.size"), i => {
-    row = "standings.{i}"
-    "{list.text_at("{row}.setter")} {list.text_at("{row}.route")} {list.int_at("{row}.points")}"
-  })
 }
 
 const unknown_path = "/routes/0664a2bded93186f7a0a43f75a9734de"
@@ -61,7 +53,7 @@ test "a route that's entered after a withdrawal is a new one" {
 
     report = next_morning(ann, second)
     expect report.int_at("grade") == 9 and report.int_at("points") == 363
-    expect standings_for(ann) == ["ann Second 363"]
+    expect standings_for(ann) == [standing(1, "ann", "Second", grade: 9, points: 363)]
     expect_unknown(ann, first)
   })
 }
@@ -88,7 +80,7 @@ test "a withdrawal leaves earlier routes, reports and standings as they were" {
 
     wait(25h)
     expect paths_of(ann) == [climbed] and ann.get("{climbed}/report").body == report.body
-    expect standings_for(ann) == ["ann The ladder 83"]
+    expect standings_for(ann) == [standing(1, "ann", "The ladder", grade: 4, points: 83)]
   })
 }
 
@@ -133,7 +125,8 @@ test "one of ten withdrawals at once succeeds, and it outlasts a restart" {
     wait(2h)
     start([])
     expect wait_for_report(bo, bos).int_at("points") == 83
-    expect paths_of(ann).is_empty() and standings_for(ann) == ["bo The ladder 83"]
+    expect paths_of(ann).is_empty()
+    expect standings_for(ann) == [standing(1, "bo", "The ladder", grade: 4, points: 83)]
   })
 }
 
@@ -192,7 +185,8 @@ test "a withdrawal that races the night either takes the route away or leaves it
     if reply.status() == 204 {
       expect paths_of(ann).is_empty() and standings_for(ann).is_empty()
     } else {
-      expect refusal_of(reply) == "409 too_late" and standings_for(ann) == ["ann The ladder 0"]
+      expect refusal_of(reply) == "409 too_late"
+      expect standings_for(ann) == [standing(1, "ann", "The ladder")]
     }
   })
 }
@@ -213,7 +207,7 @@ test "whatever fails, a withdrawal is whole or isn't made, and an acknowledged o
       next = enter(ann, client.Route { ..low_route(sample), name: "Next" })
       expect left(ann, next) == 2
       _ = next_morning(ann, next)
-      expect paths_of(ann) == [next] and standings_for(ann) == ["ann Next 0"]
+      expect paths_of(ann) == [next] and standings_for(ann) == [standing(1, "ann", "Next")]
     } else {
       expect ann.get("{path}/foreruns").int_at("foreruns.size") == 1 and left(ann, path) == 2
       expect next_morning(ann, path).status() == 200
