@@ -30,7 +30,7 @@ test "an account can be deleted with no password for ten minutes" {
     bo = sign_up("bo")
     expect ann.delete("/me").status() == 204
 
-    wait(11m)
+    wait(each(11m, 24h))
     expect refusal_of(bo.delete("/me")) == "403 bad_password"
     expect leave_with(bo, `{"password": "bo password"}`).status() == 204
   })

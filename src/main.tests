@@ -222,48 +222,6 @@ test "whatever fails overnight, an acknowledged route gets its report" with scen
   })
 }
 
-const limbs = ["left_hand", "right_hand", "left_foot", "right_foot"]
-
-fn is_within(reply: Reply, length: Str, a: Str, b: Str) -> Bool {
-  (x, y) =
-    (reply.int_at("{a}.x") - reply.int_at("{b}.x"), reply.int_at("{a}.y") - reply.int_at("{b}.y"))
-  x * x + y * y <= reply.int_at("climber.{length}").pow(2)
-}
-
-// This follows the JSON as a client would, and uses none of the server's code.
-test "each ascent that's sent can be replayed hold by hold" with scenarios {
-  with_short_nights(() => {
-    ann = sign_up("ann")
-    path = enter(ann, sample_named("Arete"))
-    (report, week, entry) = (wait_for_report(ann, path), ann.get("/weeks/current"), ann.get(path))
-    expect ann.get("{path}/climbs/nobody").status() == 404
-    for i in 0..5 {
-      replay = ann.get("{path}/climbs/{report.text_at("ascents.{i}.climber")}")
-      expect replay.json_at("start") == week.json_at("face.start")
-      var before = "start"
-      for at in 0..report.int_at("ascents.{i}.moves") {
-        (move, after) = ("moves.{at}", "moves.{at}.stance")
-        (limb, to) = (replay.text_at("{move}.limb"), replay.json_at("{move}.to"))
-        expect limbs.filter(it => replay.json_at("{before}.{it}") != replay.json_at("{after}.{it}"))
-          == [limb]
-        expect replay.json_at("{move}.from") == replay.json_at("{before}.{limb}")
-        expect to == replay.json_at("{after}.{limb}") and (entry.contains(to) or week.contains(to))
-        for hand in limbs[..2] {
-          expect limbs[2..].all(
-            foot => is_within(replay, "reach", "{after}.{hand}", "{after}.{foot}")
-          )
-        }
-
-        before = after
-      }
-
-      expect limbs[..2].all(it => replay.json_at("{before}.{it}") == week.json_at("face.finish"))
-      hardest = report.int_at("ascents.{i}.hardest_move.number")
-      expect replay.json_at("moves.{hardest - 1}") == report.json_at("ascents.{i}.hardest_move")
-    }
-  })
-}
-
 // Enters a route, and checks all that's said about it once it has been climbed.
 fn enter_and_audit(setter: TestClient, route: client.Route) -> Audit {
   path = enter(setter, route)
@@ -272,6 +230,17 @@ fn enter_and_audit(setter: TestClient, route: client.Route) -> Audit {
   client_svg.expect_picture_of_report(setter.get("{path}/picture").body, audit)
   client_svg.expect_picture_of_face(setter.get("/weeks/current/picture").body, audit.week.face)
   audit
+}
+
+test "each ascent of the sample can be replayed, and an unknown climber has no replay"
+    with scenarios {
+  with_short_nights(() => {
+    (ann, sample) = (sign_up("ann"), sample_named("Arete"))
+    path = enter(ann, sample)
+    _ = wait_for_report(ann, path)
+    expect client.audit(ann, path, sample).report.ascents.size == 5
+    expect ann.get("{path}/climbs/nobody").status() == 404
+  })
 }
 
 test "a report and its picture say just what its replays show" with scenarios {
@@ -657,13 +626,4 @@ test "a rival can't tell where a climbed route's holds are" with scenarios {
 test "no sequence of requests breaks a rule" (seed: request_search.Seed) with scenarios {
   set_time_limit(5m)
   request_search.run(with_short_nights, seed, set_up_setter)
-}
-
-test "an old session needs the password to delete the account" with scenarios {
-  with_server(() => {
-    ann = sign_up("ann")
-    wait(day)
-    expect ann.delete("/me").status() == 403
-    expect ann.call("DELETE", "/me", `{"password":"ann password"}`).status() == 204
-  })
 }
