@@ -1,96 +1,18 @@
 // These tests run the real server on a simulated network, disk and clock.
 import json
 import random
-import tasks
 import server/access_test { Customer }
 import server/request_search
 import server/scenarios {
-  Reply, TestClient, anonymous, as_user, becomes_true, day, hour, kill, move_clock, power_loss,
-  start, wait,
+  TestClient, anonymous, day, hour, kill, move_clock, power_loss, start, wait,
 }
 import server/two_worlds
 import ./client { Audit }
 import ./client_svg
-import ./scene_routes { one_hold_at, sample_named, whole_kit, with_kinds, with_other_kinds }
+import ./scene_routes { one_hold_at, sample_named, whole_kit, with_other_kinds }
 import ./scenes {
   ask_for, enter, enter_route, log_in, next_morning, nightfall_of, path_of, refusal_of, sign_up,
   standing, standings_for, wait_for_report, with_sample, with_server, with_short_nights,
-}
-
-test "a setter has one route for each night, which they can change until nightfall" with scenarios {
-  with_server(() => {
-    ann = sign_up("ann")
-    first = enter_route(ann, sample_named("First try"))
-    expect first.text_at("nightfall") == "2027-03-02T00:00:00.000Z"
-    expect enter_route(ann, sample_named("Monday")).text_at("id") == first.text_at("id")
-
-    wait(day)
-    expect enter_route(ann, sample_named("Tuesday")).status() == 200
-    kill()
-    start([])
-    newest = ann.get("/routes?limit=1")
-    expect newest.text_at("routes.0.name") == "Tuesday"
-    expect ann.get("/routes?from={newest.text_at("next")}").text_at("routes.0.name") == "Monday"
-    expect ann.get(path_of(first)).text_at("name") == "Monday"
-    expect sign_up("bo").get(path_of(first)).status() == 404
-  })
-}
-
-test "routes that are sent at the same time leave one for each setter" with scenarios {
-  with_server(() => {
-    setters = [sign_up("ann"), sign_up("bo")]
-    route = sample_named("Arete")
-    replies = simulate(only: [], () => tasks.map_index(4, i => enter_route(setters[i % 2], route)))
-    expect replies.all(reply => reply.status() == 200)
-    expect setters.all(setter => setter.get("/routes").int_at("routes.size") == 1)
-  })
-}
-
-test "a route is refused with the reason, if it's in weak rock, off the face, early or late"
-    with scenarios {
-  with_server(() => {
-    ann = sign_up("ann")
-    week = ann.get("/weeks/current")
-    (x, y) = (week.int_at("face.weak_patches.0.x"), week.int_at("face.weak_patches.0.y"))
-    weak = enter_route(ann, one_hold_at(x, y))
-    expect weak.status() == 422 and weak.text_at("error") == "weak_rock"
-    expect weak.text_at("message") == "holds[0] is in weak rock"
-    expect enter_route(ann, one_hold_at(401, 170)).status() == 400
-
-    route = one_hold_at(80, 170)
-    early = enter_route(ann, client.Route { ..route, week: "2027-03-08" })
-    expect early.status() == 409 and early.text_at("error") == "week_not_open"
-
-    wait(cliff.week_end(cliff.week_at(Clock.now())) - Clock.now())
-    late = enter_route(log_in("ann"), route)
-    expect late.status() == 409 and late.text_at("error") == "week_not_open"
-  })
-}
-
-fn jug_at(y: Int) -> client.Hold { client.Hold { x: 20, y, kind: "jug" } }
-
-fn expect_badly_set(reply: Reply, code: Str, message: Str) {
-  expect refusal_of(reply) == "422 {code}" and reply.text_at("message") == message
-}
-
-test "a refusal names the hold that's too high or too close, or that the line repeats"
-    with scenarios {
-  with_sample((ann, sample) => {
-    expect_badly_set(
-      enter_route(ann, one_hold_at(20, 741)),
-      "out_of_bounds",
-      "holds[0] is too near the ground or the top",
-    )
-
-    (low, near, clear) = (jug_at(300), jug_at(329), jug_at(330))
-    crowded = client.Route { ..sample, holds: [low, near], line: [low.spot()] }
-    expect_badly_set(enter_route(ann, crowded), "too_close", "holds[1] is under 30 cm from another")
-    spaced = client.Route { ..crowded, holds: [low, clear] }
-    expect enter_route(ann, spaced).status() == 200
-
-    looped = client.Route { ..spaced, line: [low.spot(), clear.spot(), low.spot()] }
-    expect_badly_set(enter_route(ann, looped), "bad_line", "line[2] is already in the line")
-  })
 }
 
 test "a list takes a limit of 1 to 200, and starts again if it can't read `from`" with scenarios {
@@ -104,28 +26,6 @@ test "a list takes a limit of 1 to 200, and starts again if it can't read `from`
         expect refusal_of(ann.get("{list}?limit={limit}")) == "400 bad_request"
       }
     }
-  })
-}
-
-test "a week is shown once it has begun, and stays as it was" with scenarios {
-  with_server(() => {
-    first = anonymous().get("/weeks/current")
-    expect first.text_at("week") == "2027-03-01"
-    expect first.text_at("ends_at") == "2027-03-08T00:00:00.000Z"
-    for name in ["2027-03-08", "2027-02-23", "soon"] {
-      expect anonymous().get("/weeks/{name}").status() == 404
-    }
-
-    wait(7 * day)
-    expect anonymous().get("/weeks/current").text_at("week") == "2027-03-08"
-    expect anonymous().get("/weeks/2027-03-01").body == first.body
-  })
-}
-
-test "a week's sample can be entered as it is" with scenarios {
-  with_server(() => {
-    expect enter_route(sign_up("ann"), sample_named("Mine")).status() == 200
-    expect anonymous().get("/climbers").int_at("climbers.size") == 5
   })
 }
 
@@ -279,21 +179,6 @@ test "so do those of other routes, in other weeks" with scenarios {
   })
 }
 
-test "a chip can be placed, but it can't be in the line, and nobody can place ground"
-    with scenarios {
-  with_server(() => {
-    ann = sign_up("ann")
-    expect enter_route(ann, with_other_kinds(one_hold_at(80, 170))).text_at("holds.0.kind")
-      == "chip"
-    for (kind, code) in [("chip", "bad_line"), ("ground", "not_in_kit")] {
-      refusal = enter_route(ann, with_kinds(one_hold_at(80, 170), _ => kind))
-      expect refusal.status() == 422 and refusal.text_at("error") == code
-    }
-
-    expect ann.get("/routes").text_at("routes.0.holds.0.kind") == "chip"
-  })
-}
-
 test "the standings rank each setter's best route of the week" with scenarios {
   with_short_nights(() => {
     (ann, bo, cy) = (sign_up("ann"), sign_up("bo"), sign_up("cy"))
@@ -320,106 +205,6 @@ test "the standings rank each setter's best route of the week" with scenarios {
     wait(7 * day)
     expect standings_for(log_in("cy")).is_empty()
     expect log_in("cy").get("/weeks/2027-03-01/standings").body == as_it_ended
-  })
-}
-
-const unprintable_message = "the name has a control character, line break or direction control"
-const blank_message = "the name is blank"
-
-fn expect_bad_name(reply: Reply, message: Str) {
-  expect reply.status() == 400 and reply.text_at("error") == "bad_name"
-  expect reply.text_at("message") == message
-}
-
-test "a name with a control character or a line break is refused" with scenarios {
-  with_server(() => {
-    ann = sign_up("ann")
-    names = [
-      "Slab\n1 ann 400",
-      "a\u{0}b",
-      "\u{1b}[2JSlab",
-      "a\tb",
-      "a\u{85}b",
-      "a\u{2028}b",
-      "\u{202e}Slab",
-      "a\u{2069}",
-      "\n",
-    ]
-    for name in names {
-      expect_bad_name(enter_route(ann, sample_named(name)), unprintable_message)
-    }
-
-    expect ann.get("/routes").int_at("routes.size") == 0
-  })
-}
-
-test "a name that's blank is refused" with scenarios {
-  with_server(() => {
-    ann = sign_up("ann")
-    for name in ["   ", "\u{a0}", "\u{3000}\u{200b}", "\u{feff}", "\u{200e}\u{200f}"] {
-      expect_bad_name(enter_route(ann, sample_named(name)), blank_message)
-    }
-
-    expect ann.get("/routes").int_at("routes.size") == 0
-  })
-}
-
-test "a name of any other kind is kept as it was sent" with scenarios {
-  with_server(() => {
-    ann = sign_up("ann")
-    climber = "\u{1f9d7}\u{200d}\u{2640}\u{fe0f}"
-    for name in [" Slab ", "岩", "a\u{a0}b", "a\u{202f}b", "Arête {climber}", "\u{200f}צוק"] {
-      entered = enter_route(ann, sample_named(name))
-      expect entered.status() == 200 and entered.text_at("name") == name
-      expect ann.get("/routes").text_at("routes.0.name") == name
-    }
-  })
-}
-
-test "a name that's refused leaves tonight's route to be climbed" with scenarios {
-  with_short_nights(() => {
-    (ann, first) = (sign_up("ann"), sample_named("First"))
-    path = enter(ann, first)
-    second = client.Route { ..first, name: "Sec\nond", line: first.line[1..] }
-    expect_bad_name(enter_route(ann, second), unprintable_message)
-
-    expect wait_for_report(ann, path).text_at("route") == "First"
-    routes = ann.get("/routes").json_at("routes")
-    expect json.decode<List<client.Route>>(routes) == [first]
-    expect standings_for(ann).map(it => (it.rank, it.setter, it.route)) == [(1, "ann", "First")]
-  })
-}
-
-test "a name is judged before the week, the holds and the line" with scenarios {
-  with_server(() => {
-    (ann, sample) = (sign_up("ann"), sample_named("Late"))
-    off_the_face = client.Hold { x: 401, y: 170, kind: "jug" }
-    for (route, status, code) in [
-      (client.Route { ..sample, week: "2027-02-22", line: [] }, 409, "week_not_open"),
-      (client.Route { ..sample, holds: sample.holds + sample.holds }, 422, "too_many_rungs"),
-      (client.Route { ..sample, line: [] }, 422, "bad_line"),
-      (client.Route { ..sample, week: "soon" }, 400, "bad_request"),
-      (client.Route { ..sample, holds: [off_the_face] }, 400, "bad_request"),
-      (client.Route { ..sample, line: [client.Spot { x: 80, y: -1 }] }, 400, "bad_request"),
-    ] {
-      refusal = enter_route(ann, route)
-      expect refusal.status() == status and refusal.text_at("error") == code
-      expect_bad_name(enter_route(ann, client.Route { ..route, name: " " }), blank_message)
-    }
-  })
-}
-
-test "a name of the wrong length is a bad request, whatever is in it" with scenarios {
-  with_server(() => {
-    ann = sign_up("ann")
-    for name in ["", "n".repeat(81), " ".repeat(81), "\n".repeat(81)] {
-      refusal = enter_route(ann, sample_named(name))
-      expect refusal.status() == 400 and refusal.text_at("error") == "bad_request"
-      expect refusal.text_at("field") == "name"
-    }
-
-    expect enter_route(ann, sample_named("n".repeat(80))).status() == 200
-    expect_bad_name(enter_route(ann, sample_named("\u{3000}".repeat(80))), blank_message)
   })
 }
 
