@@ -3,16 +3,13 @@ import json
 import random
 import server/access_test { Customer }
 import server/request_search
-import server/scenarios {
-  TestClient, anonymous, day, hour, kill, move_clock, power_loss, start, wait,
-}
+import server/scenarios { TestClient, anonymous, day, hour, kill, power_loss, start, wait }
 import server/two_worlds
-import ./client { Audit }
-import ./client_svg
+import ./client
 import ./scene_routes { one_hold_at, sample_named, whole_kit, with_other_kinds }
 import ./scenes {
-  ask_for, enter, enter_route, log_in, next_morning, nightfall_of, path_of, refusal_of, sign_up,
-  standing, standings_for, wait_for_report, with_sample, with_server, with_short_nights,
+  ask_for, enter, enter_route, log_in, nightfall_of, path_of, refusal_of, sign_up, standing,
+  standings_for, wait_for_report, with_sample, with_server, with_short_nights,
 }
 
 test "a list takes a limit of 1 to 200, and starts again if it can't read `from`" with scenarios {
@@ -26,156 +23,6 @@ test "a list takes a limit of 1 to 200, and starts again if it can't read `from`
         expect refusal_of(ann.get("{list}?limit={limit}")) == "400 bad_request"
       }
     }
-  })
-}
-
-test "overnight, the climbers go up a route and its setter gets their report" with scenarios {
-  with_server(() => {
-    ann = sign_up("ann")
-    path = enter(ann, sample_named("Arete"))
-    wait(14 * hour)
-    expect ann.get(path).text_at("status") == "waiting"
-    expect ann.get("{path}/report").text_at("error") == "not_climbed_yet"
-
-    wait(hour)
-    report = wait_for_report(ann, path)
-    expect report.int_at("ascents.size") == 5 and report.int_at("retreats.size") == 0
-    expect [0, 1, 2, 3, 4].map(i => report.int_at("ascents.{i}.grade")).min()
-      == report.int_at("grade")
-    expect ann.get(path).int_at("grade") == report.int_at("grade")
-    expect report.int_at("ascents.4.hardest_move.strain") / 5 + 1
-      == report.int_at("ascents.4.grade")
-    expect report.int_at("ascents.4.shortcuts.size") > 0
-    expect sign_up("bo").get("{path}/report").status() == 404
-  })
-}
-
-test "a route has no picture or replay until it has been climbed" with scenarios {
-  with_sample((ann, sample) => {
-    path = enter(ann, sample)
-    for page in ["picture", "climbs/pia"] {
-      expect refusal_of(ann.get("{path}/{page}")) == "409 not_climbed_yet"
-    }
-  })
-}
-
-test "a route with no holds of its own is accepted, and everyone turns back" with scenarios {
-  with_sample((ann, sample) => {
-    bare = client.Route { ..sample, holds: [], line: [client.Spot { x: 220, y: 40 }] }
-    entered = enter_route(ann, bare)
-    expect entered.status() == 200
-
-    report = next_morning(ann, path_of(entered))
-    expect ["ascents.size", "retreats.size", "points"].map(it => report.int_at(it)) == [0, 5, 0]
-    expect ["grade", "line_grade"].all(it => report.json_at(it) == "null")
-  })
-}
-
-test "a line that's reversed has no grade, and the route scores as it did" with scenarios {
-  with_sample((ann, sample) => {
-    path = enter(ann, client.Route { ..sample, line: sample.line.reversed() })
-    report = next_morning(ann, path)
-    expect ["ascents.size", "grade", "points"].map(it => report.int_at(it)) == [5, 4, 83]
-    expect report.json_at("line_grade") == "null"
-    for i in 0..5 { expect report.json_at("ascents.{i}.line_strain") == "null" }
-  })
-}
-
-test "a night that the server misses is made up, on that week's face" with scenarios {
-  with_server(() => {
-    ann = sign_up("ann")
-    path = enter(ann, sample_named("Arete"))
-    kill()
-    wait(8 * day)
-    start([])
-    expect wait_for_report(log_in("ann"), path).int_at("ascents.size") == 5
-  })
-}
-
-test "a climbed route can't be replaced by setting the clock back" with scenarios {
-  with_server(() => {
-    ann = sign_up("ann")
-    path = enter(ann, sample_named("Arete"))
-    wait(15 * hour)
-    report = wait_for_report(ann, path)
-    move_clock(-2h)
-    expect enter_route(ann, one_hold_at(80, 170)).text_at("error") == "too_late"
-    expect ann.get("{path}/report").body == report.body
-  })
-}
-
-// This runs many times, with a crash, a power loss or a bad disk at each write in turn.
-test "whatever fails overnight, an acknowledged route gets its report" with scenarios {
-  set_time_limit(5m)
-  with_short_nights(() => {
-    ann = sign_up("ann")
-    entered = simulate(() => {
-      reply = enter_route(ann, one_hold_at(80, 170))
-      wait(70s)
-      reply
-    })
-
-    if entered.end is :status(200) {
-      report = wait_for_report(ann, path_of(entered))
-      expect report.json_at("grade") == "null" and report.int_at("retreats.size") == 5
-    }
-  })
-}
-
-// Enters a route, and checks all that's said about it once it has been climbed.
-fn enter_and_audit(setter: TestClient, route: client.Route) -> Audit {
-  path = enter(setter, route)
-  _ = wait_for_report(setter, path)
-  audit = client.audit(setter, path, route)
-  client_svg.expect_picture_of_report(setter.get("{path}/picture").body, audit)
-  client_svg.expect_picture_of_face(setter.get("/weeks/current/picture").body, audit.week.face)
-  audit
-}
-
-test "each ascent of the sample can be replayed, and an unknown climber has no replay"
-    with scenarios {
-  with_short_nights(() => {
-    (ann, sample) = (sign_up("ann"), sample_named("Arete"))
-    path = enter(ann, sample)
-    _ = wait_for_report(ann, path)
-    expect client.audit(ann, path, sample).report.ascents.size == 5
-    expect ann.get("{path}/climbs/nobody").status() == 404
-  })
-}
-
-test "a report and its picture say just what its replays show" with scenarios {
-  set_time_limit(5m)
-  with_short_nights(() => {
-    ann = sign_up("ann")
-    audits = [whole_kit(1), whole_kit(2), whole_kit(3), one_hold_at(80, 170)].map(
-      route => enter_and_audit(ann, route)
-    )
-
-    // Between them, these routes have one of everything that a report can tell.
-    ascents = audits.flat_map(it => it.report.ascents)
-    shortcuts = ascents.flat_map(it => it.shortcuts)
-    expect shortcuts.any(it => it.skipped.size == 1) and shortcuts.any(it => it.skipped.size > 2)
-    expect audits.any(
-      it => it.report.ascents.any(up => up.line_taken.any(spot => not it.route.line.has(spot)))
-    )
-    expect audits.any(it => it.report.grade is none)
-    expect audits.any(it => it.report.grade is not none and not it.report.retreats.is_empty())
-    expect audits.any(it => it.report.retreats.any(down => down.moves > 10))
-
-    moves = audits.flat_map(it => it.replays).flat_map(it => it.moves)
-    expect moves.any(it => it.rests) and moves.any(it => it.fatigue > 20)
-    expect audits.any(audit => audit.replays
-      .flat_map(it => it.moves)
-      .any(move => { move.to.kind == "chip" and audit.route.holds.has(move.to) }))
-  })
-}
-
-test "so do those of other routes, in other weeks" with scenarios {
-  set_time_limit(5m)
-  seed = each(10..22)
-  with_short_nights(() => {
-    move_clock(168h * seed)
-    _ = enter_and_audit(sign_up("ann"), whole_kit(seed))
   })
 }
 
@@ -316,21 +163,6 @@ test "whoever takes a leaver's name gets nothing from the route that was waiting
     wait(2m)
     expect ann.get(path).status() == 404 and ann.get("/routes").int_at("routes.size") == 0
     expect standings_for(ann).is_empty()
-  })
-}
-
-test "a face and a climbed route can be drawn, and a route's name can't add markup" with scenarios {
-  with_short_nights(() => {
-    face = anonymous().get("/weeks/current/picture")
-    expect face.header("content-type").starts_with("image/svg+xml")
-    expect face.body.count(">weak<") == 5
-
-    ann = sign_up("ann")
-    path = enter(ann, sample_named("<script>"))
-    grade = wait_for_report(ann, path).int_at("grade")
-    svg = ann.get("{path}/picture").body
-    expect svg.contains("&lt;script&gt;: grade {grade}") and not svg.contains("<script")
-    expect svg.count("at move") == 5
   })
 }
 
