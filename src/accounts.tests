@@ -1,7 +1,11 @@
-// These tests run the real server, and ask it to delete an account.
+// These tests run the real server, and log out of it or delete an account.
 import json
 import server/scenarios { BodyType, Reply, TestClient, move_clock, wait }
-import ./scenes { enter, next_morning, refusal_of, sign_up, with_sample }
+import ./scene_routes { one_hold_at, sample_named }
+import ./scenes {
+  enter, next_morning, nightfall_of, refusal_of, sign_up, standing, standings_for, wait_for_report,
+  with_sample, with_short_nights,
+}
 
 with scenarios
 
@@ -114,4 +118,30 @@ test "a wrong password is seen however oddly it's sent" {
   )
 
   with_sample((ann, _) => expect_kept(ann, ann.call("DELETE", "/me", body, body_type)))
+}
+
+test "a setter who leaves as night falls is gone from the standings" {
+  with_short_nights(() => {
+    (ann, bo) = (sign_up("ann"), sign_up("bo"))
+    _ = wait_for_report(ann, enter(ann, sample_named("Arete")))
+    waiting = enter(ann, one_hold_at(80, 170))
+    path = enter(bo, one_hold_at(80, 170))
+    wait(nightfall_of(ann, waiting) - Clock.now())
+    expect simulate(only: [], () => ann.delete("/me").status()) == 204
+    _ = wait_for_report(bo, path)
+    wait(60s)
+    expect standings_for(bo) == [standing(1, "bo", "Arete")]
+  })
+}
+
+test "whoever takes a leaver's name gets nothing from the route that was waiting" {
+  with_short_nights(() => {
+    leaver = sign_up("ann")
+    path = enter(leaver, sample_named("Arete"))
+    expect leaver.delete("/me").status() == 204
+    ann = sign_up("ann")
+    wait(2m)
+    expect ann.get(path).status() == 404 and ann.get("/routes").int_at("routes.size") == 0
+    expect standings_for(ann).is_empty()
+  })
 }

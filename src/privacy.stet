@@ -1,6 +1,6 @@
 // Proves that what a setter is told of one route doesn't depend on any rival's routes, reports or
 // foreruns, whatever id they ask for. Nothing calls this code. The list of routes, and the writes,
-// are left to the tests in main.tests.
+// are left to privacy.tests and the access test in main.tests.
 import error
 import server/private_rows { Private }
 import ./access { Viewer }
