@@ -1,6 +1,6 @@
 // These tests run the real server, and log out of it or delete an account.
 import json
-import server/scenarios { BodyType, Reply, TestClient, move_clock, wait }
+import server/scenarios { BodyType, Reply, TestClient, as_user, move_clock, wait }
 import ./scene_routes { one_hold_at, sample_named }
 import ./scenes {
   enter, next_morning, nightfall_of, refusal_of, sign_up, standing, standings_for, wait_for_report,
@@ -54,11 +54,17 @@ test "logging out ends just that session, and a body that can't be read deletes 
 
 test "a rival's password deletes neither account, and no body can name another's" {
   with_sample((ann, sample) => {
-    bo = sign_up("bo")
+    joined = scenes.join("bo")
+    bo = as_user("bo").with_login(joined)
     path = enter(bo, sample)
     expect_kept(ann, leave_with(ann, `{"name": "bo", "password": "bo password"}`))
-    naming_bo = json.object().put("name", "bo").put("id", bo.get(path).text_at("id")).finish()
-    expect leave_with(ann, naming_bo).status() == 204 and ann.get("/routes").status() == 401
+
+    // A rival can learn his account's id from the standings' `next`.
+    id = each(joined.text_at("id"), bo.get(path).text_at("id"))
+    naming_bo = json.object().put("name", "bo").put("id", id).finish()
+    (body, body_type) = each((naming_bo, BodyType.json), (id, BodyType.form))
+    expect ann.call("DELETE", "/me", body, body_type).status() == 204
+    expect ann.get("/routes").status() == 401
     expect next_morning(bo, path).status() == 200
   })
 }

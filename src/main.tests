@@ -17,6 +17,12 @@ fn set_up_setter(name: Str) -> Customer {
   expect owner.delete(enter(owner, sample_named(name))).status() == 204
   waiting = enter(owner, one_hold_at(80, 170, name))
   expect ask_for(owner, waiting, "pia").status() == 201
+
+  // The access test copies this request. Left to make one up, it sends an id as the whole body,
+  // which deletes the sender's own account and ends its tries. Don't add a password: a rival's copy
+  // would then be refused, and the test would pass without deleting anything.
+  expect sign_up("{name}2").delete("/me").status() == 204
+
   Customer { people: [owner], leavers: [(spare, spare.new_request("POST", "/logout", ""))] }
 }
 

@@ -13,9 +13,11 @@ pub fn with_short_nights(scenario: fn()) {
   scenarios.run(main.main, settings: ["NIGHT_SECONDS=60"], scenario)
 }
 
-pub fn sign_up(name: Str) -> TestClient {
-  as_user(name).with_login(anonymous().post("/join", "name={name}&password={name}+password", :form))
+pub fn join(name: Str) -> Reply {
+  anonymous().post("/join", "name={name}&password={name}+password", :form)
 }
+
+pub fn sign_up(name: Str) -> TestClient { as_user(name).with_login(join(name)) }
 
 pub fn log_in(name: Str) -> TestClient {
   as_user(name)
