@@ -9,6 +9,7 @@ import server/saved_state { Tx }
 import server/verbs { Verbs }
 import ./access { Viewer }
 import ./cliff { Grade, Kit, NightGap }
+import ./paging { Paging }
 import ./rock { Hold }
 import ./route { Flaw, Route, RouteName, Spot }
 import ./state { database, Entry, State }
@@ -197,10 +198,6 @@ fn remove_waiting(edit state: State, tx: Tx, id: Str) {
 
 data EntriesView { routes: List<EntryView>, next: Text? }
 EntriesView is Json { writes_null = true }
-
-pub type PageSize = Int where 1 <= it <= 200
-pub data Paging { from: Text = "", limit: PageSize = 50 }
-pub Paging is http.Query
 
 // The newest come first.
 fn list(caller: SignedIn<Text>, request: Request, paging: Paging) -> EntriesView {

@@ -9,9 +9,9 @@ import server/slots
 import server/verbs { Verbs }
 import ./access { Viewer }
 import ./cliff { Grade }
+import ./climb_views { MoveView, ReplayView }
 import ./forerun { Cause, Forerun, Trial, max_per_night }
 import ./moves { Climber, climbers }
-import ./reports { MoveView, ReplayView }
 import ./rock { Face, Hold, Stance }
 import ./route { Spot }
 import ./state { database, Entry, State }
@@ -177,11 +177,11 @@ fn view_of(number: Int, made: Forerun, start: Stance) -> ForerunView {
   Forerun { route, climb, stop } = made
   ForerunView {
     number,
-    replay: Flat(reports.replay_of(route.name, climb, start)),
+    replay: Flat(climb_views.replay_of(route.name, climb, start)),
     holds: route.holds,
     line: route.line,
     grade: climb.ascent?.grade,
-    hardest_move: climb.ascent.map(it => reports.move_view(climb, start, it.hardest)),
+    hardest_move: climb.ascent.map(it => climb_views.move_view(climb, start, it.hardest)),
     next_hold: stop?.next_hold,
     stopped_by: stop?.cause,
   }
@@ -190,7 +190,7 @@ fn view_of(number: Int, made: Forerun, start: Stance) -> ForerunView {
 // This takes the view apart, so a new field won't compile until it's listed here.
 spec fn shows_forerun(view: ForerunView, made: Forerun, start: Stance) -> Bool {
   ForerunView { number: _, replay, holds, line, grade, hardest_move, next_hold, stopped_by } = view
-  reports.shows_climb(replay.value, made.climb, start)
+  climb_views.shows_climb(replay.value, made.climb, start)
     and replay.value.route == made.route.name
     and holds == made.route.holds
     and line == made.route.line
@@ -198,7 +198,7 @@ spec fn shows_forerun(view: ForerunView, made: Forerun, start: Stance) -> Bool {
     and match made.climb.ascent {
       some(ascent) => grade == ascent.grade
         and hardest_move is some(move)
-        and reports.shows_move(move, made.climb.steps, start, ascent.hardest)
+        and climb_views.shows_move(move, made.climb.steps, start, ascent.hardest)
       none => grade is none and hardest_move is none
     }
 }

@@ -7,10 +7,10 @@ import server/private_rows
 import server/verbs { Verbs }
 import ./access { Viewer }
 import ./cliff { Brief, Grade }
-import ./moves { Climber, Limb, Step }
+import ./climb_views { MoveView, ReplayView }
 import ./picture
 import ./report { Climb, Report }
-import ./rock { Hold, Stance }
+import ./rock { Stance }
 import ./route { Route, Spot }
 import ./score
 import ./shortcuts { Shortcut }
@@ -82,26 +82,6 @@ data AscentView {
 
 data RetreatView { climber: Text, moves: Int, high_point: Stance }
 
-// Moves are numbered from 1.
-pub data MoveView {
-  number: Int,
-  limb: Limb,
-  from: Hold,
-  to: Hold,
-  strain: Int,
-  rests: Bool,
-  fatigue: Int,
-  stance: Stance,
-}
-
-pub data ReplayView is Json {
-  route: Text,
-  climber: Climber,
-  is_ascent: Bool,
-  start: Stance,
-  moves: List<MoveView>,
-}
-
 fn Climbed.report_view(self) -> ReportView {
   claim result.route == @route.name and result.grade == @report.grade
   claim result.requested_grade == @brief.requested_grade
@@ -130,7 +110,7 @@ fn ascent_view(climb: Climb, start: Stance) -> AscentView {
     climber: climb.climber.name,
     grade: ascent.grade,
     moves: climb.steps.size,
-    hardest_move: move_view(climb, start, ascent.hardest),
+    hardest_move: climb_views.move_view(climb, start, ascent.hardest),
     line_strain: climb.line_strain,
     line_taken: ascent.line_taken,
     shortcuts: ascent.shortcuts,
@@ -152,27 +132,11 @@ fn Climbed.replay_view(self, name: Str) -> ReplayView? {
   claim if result is some(view) {
     view.route == @route.name
       and view.climber.name == name
-      and any climb in @report.climbs { shows_climb(view, climb, @brief.face.start) }
+      and any climb in @report.climbs { climb_views.shows_climb(view, climb, @brief.face.start) }
   }
 
   climb = try @report.climbs.first_where(it => it.climber.name == name)
-  replay_of(@route.name, climb, @brief.face.start)
-}
-
-pub fn replay_of(route_name: Str, climb: Climb, start: Stance) -> ReplayView {
-  ReplayView {
-    route: route_name,
-    climber: climb.climber,
-    is_ascent: climb.ascent is not none,
-    start,
-    moves: List.filled_by(climb.steps.size, at => move_view(climb, start, at)),
-  }
-}
-
-pub fn move_view(climb: Climb, start: Stance, at: Size) -> MoveView {
-  Step { move, stance, strain, rests, fatigue } = climb.steps[at]
-  from = moves.hold_of(climb.stance_after(at, start), move.limb)
-  MoveView { number: at + 1, limb: move.limb, from, to: move.to, strain, rests, fatigue, stance }
+  climb_views.replay_of(@route.name, climb, @brief.face.start)
 }
 
 // The rest says what each view has to show of a saved climb, for the claims. Each takes its view
@@ -190,7 +154,7 @@ spec fn shows_ascent(view: AscentView, climb: Climb, start: Stance) -> Bool {
     and climber == climb.climber.name
     and grade == ascent.grade
     and count == climb.steps.size
-    and shows_move(hardest_move, climb.steps, start, ascent.hardest)
+    and climb_views.shows_move(hardest_move, climb.steps, start, ascent.hardest)
     and line_strain == climb.line_strain
     and line_taken == ascent.line_taken
     and shortcuts == ascent.shortcuts
@@ -204,30 +168,4 @@ spec fn shows_retreats(views: [RetreatView], climbs: [Climb], start: Stance) -> 
       and count == downs[i].steps.size
       and high_point == (downs[i].steps.last()?.stance else start)
   }
-}
-
-pub spec fn shows_climb(view: ReplayView, climb: Climb, start: Stance) -> Bool {
-  ReplayView { route: _, climber, is_ascent, start: shown_start, moves: shown } = view
-  climber == climb.climber
-    and is_ascent == (climb.ascent is not none)
-    and shown_start == start
-    and shown.size == climb.steps.size
-    and every at, move in shown { shows_move(move, climb.steps, start, at) }
-}
-
-pub spec fn shows_move(view: MoveView, steps: [Step], start: Stance, at: Int) -> Bool {
-  MoveView { number, limb, from, to, strain, rests, fatigue, stance } = view
-  step = steps.get(at) else return false
-  before = steps.get(at - 1)?.stance else start
-  number == at + 1
-    and (limb, to, stance) == (step.move.limb, step.move.to, step.stance)
-    and strain == step.strain
-    and rests == step.rests
-    and fatigue == step.fatigue
-    and from == match limb {
-      :left_hand => before.left_hand
-      :right_hand => before.right_hand
-      :left_foot => before.left_foot
-      :right_foot => before.right_foot
-    }
 }

@@ -4,7 +4,7 @@ import time { Date }
 import server/http { Request, SignedIn }
 import server/verbs { Verbs }
 import ./cliff { Grade }
-import ./entries { Paging }
+import ./paging { Paging }
 import ./state { database, Standing }
 import ./weeks
 

@@ -1,0 +1,6 @@
+// The query string with which a client asks for one page of a list.
+import server/http
+
+pub type PageSize = Int where 1 <= it <= 200
+pub data Paging { from: Text = "", limit: PageSize = 50 }
+pub Paging is http.Query
