@@ -6,7 +6,7 @@ import server/private_rows { Private }
 import ./access { Viewer }
 import ./entries
 import ./forerun { Forerun }
-import ./foreruns
+import ./forerun_tally { Tally, find_tally }
 import ./report { Report }
 import ./reports
 import ./state { Entry, EntryKey, NightKey, State }
@@ -44,8 +44,8 @@ fn report_reply(state: State, viewer: Viewer, id: Str) -> Reply<reports.Climbed>
   :found(reports.find_climbed(state, viewer, id) catch refusal { return :refused(refusal) })
 }
 
-fn foreruns_reply(state: State, viewer: Viewer, id: Str) -> Reply<foreruns.SoFar> {
-  :found(foreruns.find_so_far(state, viewer, id) catch refusal { return :refused(refusal) })
+fn foreruns_reply(state: State, viewer: Viewer, id: Str) -> Reply<Tally> {
+  :found(find_tally(state, viewer, id) catch refusal { return :refused(refusal) })
 }
 
 // This is for GET /routes/:id.
@@ -80,7 +80,7 @@ pub fn reports_are_private(
   proof_only(identical(before, after))
 }
 
-// The list of foreruns is made from what `find_so_far` returns, and so is each new one.
+// The list of foreruns is made from what `find_tally` returns, and so is each new one.
 pub fn foreruns_are_private(
   edit state: State,
   viewer: Viewer,
