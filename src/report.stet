@@ -1,6 +1,7 @@
 // Sending every climber up a route, and grading it.
 import ./cliff { Brief, Grade }
 import ./line { Line, keeps_to_line }
+import ./line_result { LineResult, unpack }
 import ./moves { Climber, Step, climbers }
 import ./replay { Wall }
 import ./rock { Face, Stance }
@@ -12,8 +13,8 @@ import ./shortcuts { Shortcut }
 // One climber's try. It's an ascent if it ends at the finish, and otherwise it ends as far as she
 // got. Her size is kept with it, so that it still makes sense if the climbers are ever changed.
 //
-// `line_strain` is that of her hardest move when she went up again and kept to the line. It's
-// `some(none)` if she didn't finish that way, and none if she wasn't sent up again.
+// `line_strain` is that of her hardest move when she went up again and kept to the line. It's a
+// packed LineResult, so read it with `unpack`.
 pub data Climb { climber: Climber, steps: List<Step>, ascent: Ascent?, line_strain: Size?? = none }
 
 pub fn Climb.stance_after(self, move_count: Size, start: Stance) -> Stance {
@@ -24,8 +25,8 @@ pub fn Climb.stance_after(self, move_count: Size, start: Stance) -> Stance {
 pub data Ascent { grade: Grade, hardest: Size, line_taken: List<Spot>, shortcuts: List<Shortcut> }
 
 // A route that nobody gets up has no grade. The first release didn't save `points`, so read them
-// with `score.points_awarded`. `line_grade` is `some(none)` if nobody finished the line, and none
-// in a report that's older than foreruns.
+// with `score.points_awarded`. `line_grade` is the lowest grade of those who finished the line,
+// and is a packed LineResult too.
 pub data Report {
   grade: Grade?,
   climbs: List<Climb>,
@@ -52,13 +53,20 @@ pub fn report_on(brief: Brief, route: Route) -> Report {
 
   // Each climber also keeps to the line, which gets the lowest grade of those who finish it.
   claim every climb in result.climbs { has_line_strain(brief.face, route, climb) }
-  claim result.line_grade is some(line_grade) and is_lowest_grade(line_grade, result.climbs)
+  claim is_lowest_grade(unpack(result.line_grade), result.climbs)
 
   climbs = climbers.map(climber => send_up(brief.face, route, climber))
   grade = climbs.filter_map(climb => climb.ascent?.grade).min()
-  line_strain = climbs.filter_map(climb => try climb.line_strain).min()
-  unscored = Report { grade, climbs, line_grade: some(line_strain.map(it => grade_of(it))) }
+  unscored = Report { grade, climbs, line_grade: grade_along_line(climbs).packed() }
   Report { ..unscored, points: score.points_for(brief.requested_grade, route.line, unscored) }
+}
+
+fn grade_along_line(climbs: [Climb]) -> LineResult<Grade> {
+  strains = climbs.filter_map(climb => {
+    if unpack(climb.line_strain) is :finished(strain) { strain } else { none }
+  })
+
+  :finished(grade_of(strains.min() else return :not_finished))
 }
 
 // A report, with the route and the brief that it's about. The climbers work outside the store, and
@@ -108,13 +116,14 @@ fn send_up(face: Face, route: Route, climber: Climber) -> Climb {
   wall = Wall(face, route.holds)
   steps = replay.replay(wall, climber, search.easiest_way(wall, climber))
     else panic("the search makes only moves that she can")
-  line_strain = send_along_line(face, route, climber).ascent_strain()
-  Climb {
-    climber,
-    ascent: ascent_of(face, route.line, steps),
-    steps,
-    line_strain: some(line_strain),
-  }
+  line_strain = strain_along_line(face, route, climber).packed()
+  Climb { climber, ascent: ascent_of(face, route.line, steps), steps, line_strain }
+}
+
+fn strain_along_line(face: Face, route: Route, climber: Climber) -> LineResult<Size> {
+  climb = send_along_line(face, route, climber)
+  ascent = climb.ascent else return :not_finished
+  :finished(climb.steps[ascent.hardest].strain)
 }
 
 // She keeps to the route's line, and goes as far along it as she can.
@@ -128,9 +137,6 @@ pub fn send_along_line(face: Face, route: Route, climber: Climber) -> Climb {
   if not line.is_kept(steps) { panic("the search keeps to the line") }
   Climb { climber, ascent: ascent_of(face, route.line, steps), steps }
 }
-
-// The strain of her hardest move, if she finished.
-fn Climb.ascent_strain(self) -> Size? { @steps[try @ascent?.hardest].strain }
 
 fn grade_of(strain: Size) -> Grade { 1 + strain / 5 }
 
@@ -168,24 +174,27 @@ spec fn is_way_found(face: Face, route: Route, climb: Climb) -> Bool {
 // It's the greatest strain of her climb along the line, if that's an ascent.
 spec fn has_line_strain(face: Face, route: Route, climb: Climb) -> Bool {
   if send_along_line(face, route, climb.climber) returns along {
-    match climb.line_strain {
-      some(some(strain)) => ends_at_finish(face, along.steps)
+    match unpack(climb.line_strain) {
+      :finished(strain) => ends_at_finish(face, along.steps)
         and (every step in along.steps { step.strain <= strain })
         and any step in along.steps { step.strain == strain }
-      some(none) => not ends_at_finish(face, along.steps)
-      none => false
+      :not_finished => not ends_at_finish(face, along.steps)
+      :not_sent_up => false
     }
   }
 }
 
-spec fn is_lowest_grade(line_grade: Grade?, climbs: [Climb]) -> Bool {
-  grade = line_grade else return every climb in climbs { climb.line_strain == some(none) }
-  (every climb in climbs {
-    if climb.line_strain is some(some(strain)) { strain >= 5 * (grade - 1) }
-  })
-    and any climb in climbs {
-      climb.line_strain is some(some(strain)) and strain < 5 * grade
-    }
+spec fn is_lowest_grade(line_grade: LineResult<Grade>, climbs: [Climb]) -> Bool {
+  match line_grade {
+    :finished(grade) => (every climb in climbs {
+      if unpack(climb.line_strain) is :finished(strain) { strain >= 5 * (grade - 1) }
+    })
+      and any climb in climbs {
+        unpack(climb.line_strain) is :finished(strain) and strain < 5 * grade
+      }
+    :not_finished => every climb in climbs { unpack(climb.line_strain) is :not_finished }
+    :not_sent_up => false
+  }
 }
 
 spec fn ends_at_finish(face: Face, steps: [Step]) -> Bool {

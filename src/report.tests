@@ -65,13 +65,14 @@ test "a report says how hard the line is, though the climbers went around it" {
   hard = route_of(:sloper, extra: [jug(240, 180), jug(240, 230)])
   easy = Route { ..hard, line: [Spot { x: 240, y: 180 }, Spot { x: 240, y: 230 }] }
   (a, b) = (report_on(bare_brief(300), hard), report_on(bare_brief(300), easy))
-  expect a.grade == b.grade and b.line_grade == some(b.grade)
-  expect a.line_grade is some(some(line_grade)) and a.grade is some(grade) and line_grade > grade
+  grade = a.grade else panic("someone got up")
+  expect b.grade == grade and unpack(b.line_grade) == :finished(grade)
+  expect unpack(a.line_grade) is :finished(line_grade) and line_grade > grade
 }
 
 test "a line that nobody can finish has no grade, though the route has one" {
   route = Route { ..route_of(:jug, extra: [jug(10, 290)]), line: [Spot { x: 10, y: 290 }] }
   report = report_on(bare_brief(320), route)
-  expect report.grade is not none and report.line_grade == some(none)
-  expect report.climbs.all(climb => climb.line_strain == some(none))
+  expect report.grade is not none and unpack(report.line_grade) is :not_finished
+  expect report.climbs.all(climb => unpack(climb.line_strain) is :not_finished)
 }

@@ -8,6 +8,7 @@ import server/verbs { Verbs }
 import ./access { Viewer }
 import ./cliff { Brief, Grade }
 import ./climb_views { MoveView, ReplayView }
+import ./line_result { Packed }
 import ./picture
 import ./report { Climb, Report }
 import ./rock { Stance }
@@ -57,12 +58,13 @@ pub fn find_climbed(state: State, viewer: Viewer, id: Str) -> Climbed {
   Climbed { brief: state.brief(entry.week), route: entry.route, report }
 }
 
-// A report that's older than foreruns is sent without `line_grade` and `line_strain`.
+// `line_grade` and `line_strain` are null if the line wasn't finished. They're left out if nobody
+// was sent up it, as in a report that's older than foreruns.
 data ReportView {
   route: Text,
   requested_grade: Grade,
   grade: Grade?,
-  line_grade: Grade??,
+  line_grade: Packed<Grade>,
   points: Int,
   ascents: List<AscentView>,
   retreats: List<RetreatView>,
@@ -75,7 +77,7 @@ data AscentView {
   grade: Grade,
   moves: Int,
   hardest_move: MoveView,
-  line_strain: Size??,
+  line_strain: Packed<Size>,
   line_taken: List<Spot>,
   shortcuts: List<Shortcut>,
 }
