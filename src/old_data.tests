@@ -1,89 +1,98 @@
-// test/old_data is a data folder from the last release that took any name for a route, without its
-// padding. test/old_replies has what that release sent from it.
-import server/scenarios { as_user, becomes_true, hour, kill, start, wait }
+// These tests start the real server on data that earlier releases saved. Each release's folder in
+// test/old_data has its data, without the padding, and two replies that it sent from that data.
+import server/scenarios { TestClient, as_user, hour, kill, start, wait }
 import ./fixtures { moment }
 import ./main
 import ./scene_routes { sample_named }
-import ./scenes { enter, enter_route, left, refusal_of, set_clock }
+import ./scenes { ask_for, enter, enter_route, left, refusal_of, set_clock, wait_for_report }
 
-const old_files = embed "../test/old_data/"
-const old_routes: Str = embed "../test/old_replies/routes.json"
-const old_report: Str = embed "../test/old_replies/report.json"
+with scenarios
 
-// This is Bo's session in that data. He can't log in, since scenes don't use real password hashes.
-const old_token = "s_6c6cdc08f99dbc2a7ade9b4bc5c46a97"
+const files = embed "../test/old_data/"
 
-// Starts this build on that data, eleven hours before nightfall. Bo has a climbed route that's
-// named "a\u{0}b", and a waiting one that's named " ".
-fn with_old_data(scenario: fn(scenarios.TestClient)) {
-  with_data(old_files, old_token, "2027-01-09T13:00:00Z", scenario)
+// In each release's data, Bo has a climbed route and a waiting one.
+data Release {
+  folder: Str,
+  token: Str,  // Bo's session. He can't log in, since scenes don't use real password hashes.
+  now: Str,    // at most eleven hours before the waiting route's nightfall
 }
 
-fn with_data(files: [(Str, [u8])], token: Str, now: Str, scenario: fn(scenarios.TestClient)) {
+// The last release that took any name. Bo's climbed route is named "a\u{0}b", and the other " ".
+const before_name_checks = Release {
+  folder: "before_name_checks",
+  token: "s_6c6cdc08f99dbc2a7ade9b4bc5c46a97",
+  now: "2027-01-09T13:00:00Z",
+}
+
+// The last release that had no withdrawals. Bo's waiting route has had a forerun.
+const before_withdrawals = Release {
+  folder: "before_withdrawals",
+  token: "s_a9ad502c66c06d5f3cd251e562cb67c3",
+  now: "2027-01-09T14:00:00Z",
+}
+
+// The body that this release sent for Bo's "routes", or for his climbed route's "report".
+fn Release.reply(self, name: Str) -> Text {
+  (_, body) = files.first_where(file => file.0 == "{@folder}/{name}.json") else panic("it was kept")
+  body.utf8() else panic("JSON is text")
+}
+
+// The scenario is given Bo, and the paths of his waiting route and his climbed one.
+fn with_data_of(release: Release, scenario: fn(TestClient, Str, Str)) {
   scenarios.run(main.main, autostart: false, () => {
-    for (name, contents) in files { scenarios.write_file("data/{name}", contents) }
-    set_clock(moment(now))
+    for (path, contents) in files {
+      name = path.strip_prefix("{release.folder}/data/") else continue
+      scenarios.write_file("data/{name}", contents)
+    }
+
+    set_clock(moment(release.now))
     start([])
-    scenario(as_user("bo").with_header("authorization", "Bearer {token}"))
+
+    bo = as_user("bo").with_header("authorization", "Bearer {release.token}")
+    routes = bo.get("/routes")
+    expect routes.body == release.reply("routes")
+    paths = [0, 1].map(at => "/routes/{routes.text_at("routes.{at}.id")}")
+    scenario(bo, paths[0], paths[1])
   })
 }
 
-test "a route that was saved under a blank or unprintable name keeps it" with scenarios {
-  with_old_data(bo => {
-    routes = bo.get("/routes")
-    expect routes.body == old_routes
-    expect (routes.text_at("routes.0.name"), routes.text_at("routes.0.status")) == (" ", "waiting")
-    expect routes.text_at("routes.1.name") == "a\u{0}b"
-    (waiting, climbed) =
-      ("/routes/{routes.text_at("routes.0.id")}", "/routes/{routes.text_at("routes.1.id")}")
+test "a route that was saved under a blank or unprintable name keeps it" {
+  with_data_of(before_name_checks, (bo, waiting, climbed) => {
+    expect ["name", "status"].map(it => bo.get(waiting).text_at(it)) == [" ", "waiting"]
+    expect bo.get(climbed).text_at("name") == "a\u{0}b"
     standings = `[{"rank":1,"setter":"bo","route":"a\u0000b","grade":4,"points":83}]`
-    expect bo.get("{climbed}/report").body == old_report
+    expect bo.get("{climbed}/report").body == before_name_checks.reply("report")
     expect bo.get("/weeks/current/standings").json_at("standings") == standings
 
     // He can't enter that name again.
-    again = enter_route(bo, sample_named(" "))
-    expect again.text_at("error") == "bad_name" and bo.get("/routes").body == old_routes
+    expect enter_route(bo, sample_named(" ")).text_at("error") == "bad_name"
+    expect bo.get("/routes").body == before_name_checks.reply("routes")
 
     wait(11 * hour)
-    expect becomes_true(15m, () => bo.get(waiting).text_at("status") == "climbed")
+    _ = wait_for_report(bo, waiting)
     kill()
     start([])
     expect bo.get("{waiting}/report").text_at("route") == " "
-    expect bo.get("{climbed}/report").body == old_report
+    expect bo.get("{climbed}/report").body == before_name_checks.reply("report")
     expect bo.get("/weeks/current/standings").json_at("standings") == standings
   })
 }
 
-test "an old report has no line grade, but a route that was waiting can be forerun" with scenarios {
-  with_old_data(bo => {
-    routes = bo.get("/routes")
-    (waiting, climbed) =
-      ("/routes/{routes.text_at("routes.0.id")}", "/routes/{routes.text_at("routes.1.id")}")
-    expect bo.get("{climbed}/report").body == old_report
+test "an old report has no line grade, but a route that was waiting can be forerun" {
+  with_data_of(before_name_checks, (bo, waiting, climbed) => {
+    expect bo.get("{climbed}/report").body == before_name_checks.reply("report")
     expect bo.get("{climbed}/foreruns").body == `{"foreruns":[],"left":0}`
-    asked = List.filled_by(4, _ => bo.post("{waiting}/foreruns", `{"climber": "noor"}`).status())
-    expect asked == [201, 201, 201, 409]
+    expect List.filled_by(4, _ => ask_for(bo, waiting, "noor").status()) == [201, 201, 201, 409]
 
     wait(11 * hour)
-    expect becomes_true(15m, () => bo.get(waiting).text_at("status") == "climbed")
-    expect bo.get("{waiting}/report").int_at("line_grade") == 4
-    expect bo.get("{climbed}/report").body == old_report
+    expect wait_for_report(bo, waiting).int_at("line_grade") == 4
+    expect bo.get("{climbed}/report").body == before_name_checks.reply("report")
   })
 }
 
-// test/before_withdrawals has the same from the last release that had no withdrawals. Bo has a
-// climbed route, and a waiting one that has had a forerun.
-const later_files = embed "../test/before_withdrawals/data/"
-const later_routes: Str = embed "../test/before_withdrawals/routes.json"
-const later_report: Str = embed "../test/before_withdrawals/report.json"
-const later_token = "s_a9ad502c66c06d5f3cd251e562cb67c3"
-
-test "a route that an earlier release left waiting can be withdrawn" with scenarios {
-  with_data(later_files, later_token, "2027-01-09T14:00:00Z", bo => {
-    routes = bo.get("/routes")
-    expect routes.body == later_routes
-    (waiting, climbed) =
-      ("/routes/{routes.text_at("routes.0.id")}", "/routes/{routes.text_at("routes.1.id")}")
+test "a route that an earlier release left waiting can be withdrawn" {
+  with_data_of(before_withdrawals, (bo, waiting, climbed) => {
+    as_listed = bo.get("/routes").json_at("routes.1")
     expect refusal_of(bo.delete(climbed)) == "409 too_late"
     expect bo.delete(waiting).status() == 204
 
@@ -92,7 +101,7 @@ test "a route that an earlier release left waiting can be withdrawn" with scenar
     expect left(bo, next) == 2 and bo.delete(next).status() == 204
 
     wait(11 * hour)
-    expect bo.get("/routes").json_at("routes") == "[{routes.json_at("routes.1")}]"
-    expect bo.get("{climbed}/report").body == later_report
+    expect bo.get("/routes").json_at("routes") == "[{as_listed}]"
+    expect bo.get("{climbed}/report").body == before_withdrawals.reply("report")
   })
 }
