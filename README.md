@@ -9,7 +9,7 @@ A route setting game, as an HTTP service. Each week brings a new rock face and a
 
 It listens on http://127.0.0.1:8080 (set `HOST` and `PORT` to change that), and keeps its data in data/ (or `DATA`). Night falls at midnight UTC. To try it without waiting, set `NIGHT_SECONDS` as above, to any number that divides a day.
 
-This signs up, enters the week's sample route with its jugs changed to edges, has Noor forerun it, and reads the result:
+Run the following in a second terminal, with `curl` and `jq`. It signs up, enters the week's sample route with its jugs changed to edges, has Noor forerun it, waits for the night, and reads the result. A forerun is one climber's early try at your line.
 
     U=http://127.0.0.1:8080
     AUTH="Authorization: Bearer $(curl -s $U/join --json '{"name": "ann", "password": "a long password"}' | jq -r .token)"
@@ -17,11 +17,13 @@ This signs up, enters the week's sample route with its jugs changed to edges, ha
     curl -s $U/weeks/current/sample | sed 's/"jug"/"edge"/g' > route.json
     ID=$(curl -s -X PUT $U/routes/tonight -H "$AUTH" --json @route.json | jq -r .id)
     curl -s $U/routes/$ID/foreruns -H "$AUTH" --json '{"climber": "noor"}' | jq '{grade, next_hold, stopped_by}'
-    sleep 7
+    while curl -s $U/routes/$ID -H "$AUTH" | jq -e '.status | IN("waiting", "climbing")' > /dev/null; do sleep 1; done
     curl -s $U/routes/$ID/report -H "$AUTH" | jq '{requested_grade, grade, line_grade, points}'
     curl -s $U/routes/$ID/climbs/pia -H "$AUTH" | jq -c '.moves[] | [.limb, .to, .strain, .rests]'
     curl -s $U/routes/$ID/picture -H "$AUTH" > route.svg
     curl -s $U/weeks/current/standings -H "$AUTH"
+
+## Requests
 
 | Request | What it does |
 |-|-|
@@ -42,9 +44,13 @@ This signs up, enters the week's sample route with its jugs changed to edges, ha
 | `POST /logout` | Ends the session |
 | `DELETE /me` | Deletes your account, with all of its routes and standings, and answers 204. It takes your `{password}` |
 
-A list takes `?limit=` and `?from=`, which is the last page's `next`. With a `from` that it can't read, it starts again at the first page. A refusal is `{error, message}`.
+Send your token as `Authorization: Bearer …`. A refusal is `{error, message}`, where `error` is a code. A report, a replay or a route's picture gets 409 `not_climbed_yet` until the climbers are done.
 
-If the body of `DELETE /me` has a `password` other than null, it has to be the right one. Anything else, even an empty one or a number, gets 403 `bad_password` and deletes nothing. A request with no password is accepted for ten minutes after joining or logging in, and then gets that 403. After five wrong passwords you get one try every 30 s, and one that comes sooner waits or gets 429.
+**Lists.** A list takes `?limit=`, from 1 to 200, and `?from=`, which is the last page's `next`. With a `from` that it can't read, it starts again at the first page. The standings' `next` holds the last row's night and its setter's account id, and that id shows when they joined.
+
+**Repeats.** To retry an entry, a forerun or a withdrawal safely, send it with an `Idempotency-Key` header of your choosing. For a day, the same request under that key gets the first reply and does nothing more, and a different one gets 409 `key_reused`. A refused request doesn't use its key up.
+
+**Leaving.** If the body of `DELETE /me` has a `password` other than null, it has to be the right one. Anything else, even an empty one or a number, gets 403 `bad_password` and deletes nothing. A request with no password is accepted for ten minutes after joining or logging in, and then gets that 403. After five wrong passwords you get one try every 30 s, and one that comes sooner waits or gets 429.
 
 ## The game
 
@@ -55,6 +61,19 @@ If the body of `DELETE /me` has a `password` other than null, it has to be the r
 | Strain to hang from | 0 | 4 | 10 | 14 | 18 | 22 | feet only |
 | Strain to stand on | 0 | 1 | 2 | 5 | 4 | 3 | 4 |
 | Wide enough for both hands or both feet | yes | yes | yes | no | yes | no | no |
+
+A route that breaks these rules gets 422 with one of the codes below. Where one hold is at fault, the message says which.
+
+| Code | Why |
+|-|-|
+| `too_many_rungs`, `too_many_holds` | It uses more than the week's kit |
+| `not_in_kit` | A hold's kind is `ground`, which nobody can place |
+| `out_of_bounds` | A hold is too near the ground, or isn't far enough below the finish |
+| `weak_rock` | A hold's center is inside a weak patch, or on its rim |
+| `too_close` | A hold is under 30 cm from another, placed or natural |
+| `bad_line` | The line is empty, names a hold twice, or names the start, the finish, a chip or a spot with no hold |
+
+A hold that's off the face or of an unknown kind gets 400 `bad_request`, and a `week` that isn't the current one gets 409 `week_not_open`.
 
 **Names.** Every rival may be sent your route's name. It has 1 to 80 characters, or else it gets 400 `bad_request`. Before the week, the holds or the line are looked at, it gets 400 `bad_name` in either of these cases, and the message says which:
 - It has a control character (U+0000 to U+001F, U+007F to U+009F), a line or paragraph separator (U+2028, U+2029), or a direction control (U+202A to U+202E, U+2066 to U+2069).
@@ -72,7 +91,7 @@ Any other name is kept exactly as it was sent, in any script, with its emoji and
 
 **Grading.** Each climber takes the way whose hardest move is easiest, and of those the one with the least strain in all. Her grade is 1 for a hardest strain of 0 to 4, 2 for 5 to 9, and so on. The route gets the lowest of their grades.
 
-**Keeping to the line.** Put the start, your line's holds and the finish in that order. A climber who keeps to the line moves a hand only to a later hold than the one it leaves, and at most one past her leading hand's. Her feet may use anything. She goes as far as her leading hand can get, where both hands on the finish is further than one, and chooses among the ways there as above. The night's climbers know nothing of your line, but each then goes up again and keeps to it. The report's `line_grade` is the lowest grade of those who finish that way, and an ascent's `line_strain` is the strain of her hardest move that way. Either is null if there's no such finish, and neither affects your points.
+**Keeping to the line.** Put the start, your line's holds and the finish in that order. A climber who keeps to the line moves a hand only to a later hold than the one it leaves, and at most one past her leading hand's. Her feet may use anything. She goes as far along the line as her leading hand can get, even where it leads down, and both hands on the finish is further than one. She chooses among the ways there as above. The night's climbers know nothing of your line, but each then goes up again and keeps to it. The report's `line_grade` is the lowest grade of those who finish that way, and an ascent's `line_strain` is the strain of her hardest move that way. Either is null if there's no such finish, and neither affects your points.
 
 **Foreruns.** A forerun keeps to the line. It has a replay's fields, its `number`, and the `holds` and `line` that she tried. If she finished, it has a `grade` and a `hardest_move`. If not, `next_hold` is the first hold of the line that she didn't take, or else the finish. `stopped_by` is then `stamina` if she'd get further with unlimited stamina, else `strength` if she would with unlimited strength as well, and else `reach`. The first of these refusals applies: 400 `bad_request` for a body that can't be read or an unknown climber, 404 for a route that isn't yours, 409 `too_late` from its nightfall, and 409 `no_foreruns_left`.
 
