@@ -40,9 +40,9 @@ Run the following in a second terminal, with `curl` and `jq`. It signs up, enter
 | `GET /routes/:id/report` | The grade and the line's own, your points, each ascent with its hardest move and shortcuts, and where the others turned back |
 | `GET /routes/:id/climbs/:climber` | Her climb hold by hold, with all four limbs after each move |
 | `GET /routes/:id/picture` | Each climber at her hardest move, as SVG |
-| `GET /weeks/:week/standings` | The setters, ranked by their best route of the week |
+| `GET /weeks/:week/standings` | The setters, ranked by their best route of the week. Every setter sees your name, and that route's name, grade and points |
 | `POST /logout` | Ends the session |
-| `DELETE /me` | Deletes your account, with all of its routes and standings, and answers 204. It takes your `{password}` |
+| `DELETE /me` | Deletes your account, with its routes, foreruns, reports and standings of every week, and answers 204. It takes your `{password}` |
 
 Send your token as `Authorization: Bearer …`. A refusal is `{error, message}`, where `error` is a code. A report, a replay or a route's picture gets 409 `not_climbed_yet` until the climbers are done.
 
@@ -99,64 +99,41 @@ Any other name is kept exactly as it was sent, in any script, with its emoji and
 
 **Scoring.** The requested grade earns 300 points, one grade off 200, and two off 100. Each ascent adds 10, and up to 10 more as the holds that her hands took match your line. A route that nobody gets up has no grade and no points.
 
-## What's proved, and what isn't
+## Speed
 
-The numbers in brackets are those of the rules in NOTES.md. Two gaps apply throughout:
-- Each climb is checked against the rules of climbing as it's made. That it's the easiest, or that she gets up whenever there's a way, is only tested.
-- The proofs about replies cover the values that go into them. That a request passes on the right setter and route, and sends those values as JSON, is only tested.
+A route takes about 0.1 s to climb. The slowest that was found, with the whole kit in one cluster, takes under 4 s. A forerun takes about 10 ms, and the slowest about 1 s. With six setters forerunning such a cluster at once, the server takes about 50 MB. Four foreruns are made at a time, at most three of them for one setter, and other requests for one wait their turn, so several setters together can keep you waiting. A repeat isn't climbed again.
 
-**Proved about a report**
-- An ascent is a climb that ends with both hands on the finish. Its hardest move is one of greatest strain, and its grade comes from that. The route's grade is the lowest of its ascents'. [2, 3]
-- Your line makes no difference to the moves in a report, or to its `grade`. The climbers are given all of your holds and the face's own, and no others. The check on a single move passes any that keeps to the rules of climbing, but that the search tries them all is only tested. [3]
-- The holds that an ascent's shortcuts list as skipped are exactly those of your line that her hands never took. [4]
-- The report and the replays that are made for you have the saved values in every field, and leave out no climber or move. A route shows its saved holds, line, status and grade, and a row of the standings its saved names, grade and points. [2, 4]
-- A report shows the points that were saved with it. One from the first release, which saved none, shows those of that release's scoring. [6]
+## What's proved, and what's only tested
 
-**Proved about foreruns and the line**
-- A forerun's grade and hardest move come from its moves, as an ascent's do. It has a `next_hold` and a `stopped_by` just when she didn't finish, and `next_hold` is the first hold of the line that her hands didn't take, or else the finish. [11]
-- A climb that keeps to the line, and gets a hand to the finish, has taken every hold of the line. [11]
-- A new report's `line_strain` is the greatest strain of that climber's climb along the line, and is null just when that doesn't finish. Its `line_grade` is the lowest grade of those strains.
-- The list of foreruns shows each one's saved name, holds, line and moves, in order, and how many are left. [11]
+`stet prove` checks the proofs, and `stet test --scripts` runs the tests. The numbers in brackets are those of the rules in NOTES.md. The proofs have three limits throughout:
+- They cover the values that go into a reply. That a request passes on the right setter and route, and sends those values as JSON or a picture with the right status, is only tested. A client with none of the server's code replays the climbs, and works out the reports for itself.
+- They cover each change that a request or a job can make to saved data, but take the store's library on trust, and don't look again at what an earlier release saved. That such data opens, and that an acknowledged write outlasts a crash or a failing disk, is only tested. [10]
+- None rules out a panic.
 
-**Proved about setting**
-- A route passes the check just when it keeps to the kit, stays off weak rock, keeps its spacing and has a valid line. No request or job can save one that hasn't passed. [5]
-- No request or job can add a route, or change its name, holds or line, unless its name passes the check. A name that passes has no control character or line break, and isn't all white space. The rest of the rule for names is only tested. [8]
-- Once a week's face is saved, that's the one that the store gives out, and no handler can invent its own.
+**Climbs and reports** [1, 2, 3, 4]
+- Every climb is checked as it's made. The check is proved to pass only moves of one limb at a time, on holds that are there, and within her reach, strength and stamina.
+- It's proved that an ascent ends with both hands on the finish, that its grade comes from its hardest move, and that the route gets the lowest of those grades, whatever your line. Its shortcuts skip exactly the holds of your line that her hands never took. Your report and replays show what was saved, and leave out no climber or move.
+- That she finds the easiest way, and gets up whenever there is one, is only tested, against a slow, plain search. The formula for strain, her fit on the start, the holds on either side of a shortcut and a new report's points are only tested too.
 
-**Proved about withdrawing**
-- A withdrawal is allowed just when the route is yours, is waiting, and its nightfall hasn't come. It then removes that route and its foreruns, and changes no other route or forerun, and no report or standing. One that's refused changes nothing. That `DELETE /routes/:id` makes this withdrawal is only tested. [14, 15]
+**Foreruns and the line** [11, 12, 13, 15]
+- A climb along the line is checked against the line too, and a forerun's face against the week's. With those checks, it's proved that a saved forerun keeps to the rules of climbing and to the line and holds that are saved with it.
+- It's proved that a forerun's grade and `next_hold`, and a new report's `line_strain` and `line_grade`, follow from the moves. An account saves at most three foreruns for a night, counting those of withdrawn routes, and only for its own route before nightfall. A forerun never changes, goes only with its route, and changes no route, report or standing.
+- It's only tested that her way along the line is the furthest and easiest, that `stopped_by` is right, that you get all three foreruns with the route and climber that you asked for, and that a repeat makes no second one. That one rival's burst of requests doesn't hold up yours is timed on the built server.
 
-**Proved of every request and job**
-- A route's name, holds and line never change after its nightfall, and a climbed route stays climbed. A saved report or week's face never changes. Nothing that's done for one setter changes another's routes, foreruns, reports or points. [6, 7]
-- A route is removed only while it's waiting and before its nightfall, or once its setter's account is gone. A report goes only with its route, and a standing only with all of its setter's routes. The job that clears up after a deleted account checks on every call that it's gone. [6, 15]
-- A route is added only to the current week, and for a night that's at most a day away.
-- A report is saved only for a route that's there. A route becomes climbed just when its report is saved, and has that report's grade. [6, 14]
-- A setter's standing has the route's name, the grade and the points of one of their reports for that week, and never gets worse. No new report is better than it, and of two that tie, it has the earlier.
-- An account has at most three foreruns saved for a night, counting those of withdrawn routes. This trusts the store to keep it to one route for a night. It doesn't limit how much climbing a setter can make the server do. [12]
-- A forerun is saved only for your own route, before its nightfall, and changes no route, report or standing. It never changes, and goes only with its route. [11, 13]
-- A saved route, report or forerun is opened only as its setter, by the night's climbers, or by the store's own rules and indexes. The standings aren't private: they show every setter your name, and your best route's name, grade and points. Their `next` also holds the last row's account id and night, and the id shows when that setter joined. [7]
-- When you read one route, or its report, replay, picture or list of foreruns, what's found or refused doesn't depend on any rival's routes, reports or foreruns. Asking for a new forerun isn't covered: it may wait behind rivals' requests, and is refused if night falls meanwhile. [7, 13]
+**Setting** [5, 8, 9]
+- It's proved that a route passes the check just when it keeps to the rules of setting, and that no other can be saved. A newly entered name has no control character or line break, and isn't all white space. A week's saved face never changes.
+- The rest of the rule for names is only tested, as is that a refused entry leaves tonight's route as it was.
 
-The proofs about saved data take the store's library on trust. They cover each change, and don't look again at rows that an earlier release saved. No proof says that a call returns, so none rules out a panic.
+**Nightfall and withdrawing** [6, 9, 14]
+- It's proved that a route is added only to the current week, and that from nightfall its name, holds and line never change, and it goes only with its account. (The job that clears up after a setter checks each time that the account is gone.) A report is saved only for a route that's there, never changes, and goes only with that route.
+- The route and face that were climbed are checked against the saved ones each time. With that check, it's proved that a saved report is the climbers' own on that route.
+- It's proved that a withdrawal is allowed just when the route is yours and is waiting, before its nightfall. It removes that route and its foreruns, and changes no other route, and no report or standing. One that's refused changes nothing.
+- It's only tested that every route is climbed, and not before its nightfall, and that a withdrawn one stays gone despite restarts and requests that race with it.
 
-**Checked as it runs, by proved checks**
-- The search's moves are replayed before they're reported. Whatever passes goes on from the start one limb at a time, on holds that are there, and within her reach, strength and stamina. Her hands are never on a chip or the ground, she rests just where the rules let her, and her fatigue adds up from each move's strain. That strain is what the game's one formula gives for that move. [1, 2]
-- Before a report is saved, the route and the week that were climbed are compared with the saved ones. With that check, it's proved that no request or job can save any report but the climbers' own on that route and its week's face. [6]
-- A climb along the line is replayed in the same way, and each move of a hand is checked against the line. Before a forerun is saved, the face that she climbed is compared with the week's. With those checks, it's proved that every forerun that's saved keeps to the rules of climbing and to the line that's saved with it, on the holds that are saved with it. [11]
+**Standings**
+- It's proved that your standing has the name, grade and points of one of your reports for that week, that no new report is better than it, and that it never gets worse.
+- The ranks, the order and the setters' names are only tested, against a plain list.
 
-**Only tested**
-- That no higher or easier way exists than the one she finds. The search is compared with a slow, plain one on small random faces, and on eleven real weeks' faces with a whole kit. [3]
-- That no way along the line goes further or is easier than hers, and that `stopped_by` names what she lacked. Both are compared with plain searches on small random faces, and the first on ten real weeks' too.
-- That a forerun is made on the route that you'd entered and by the climber that you named, that you do get all three, that each refusal has its code, and that they outlast crashes and go with your account. [11, 12]
-- That a repeat under an idempotency key gets the first reply, and makes no second forerun. Drawn runs of requests, withdrawals, restarts and a nightfall are compared with a plain model. [17]
-- That one rival's burst of requests, under any keys or none, doesn't hold up your forerun. That's timed on the built server. Several setters together can still fill the four turns, and you then wait for one. [16]
-- That a withdrawal's refusals have their codes, that a withdrawn route's id is never used again, and that the route stays gone and out of the standings despite crashes, a failing disk and requests that race with it. [14, 15]
-- That the formula for strain is the one above, that she fits the start, the holds on either side of a shortcut, a new report's points, and the ranks, order and setters' names in the standings.
-- That the handlers send what the proved functions make, and that the pictures show it. A client with none of the server's code replays each climb, works out each strain, the report and the picture's marks from the moves, and compares them. Five nights of standings are compared with a plain list.
-- That sign-in keeps setters apart, that the list of routes and the writes tell a rival nothing, and that the standings tell only what's listed above. That includes the last row's account id and night in `next`, and so when that setter joined. Nothing checks whether the time that a reply takes gives anything away. [7, 13]
-- That a wrong password deletes no account. Drawn JSON values and form texts are sent from sessions of several ages. [18]
-- That a name with a direction control, or one that's blank but for its direction marks, is refused, and that an allowed name is accepted and kept as it was sent. The check is compared with Unicode's tables for every character. [8]
-- That a refused entry leaves tonight's route as it was, and that data from before names were checked opens unchanged, can be forerun and is climbed. That a route which the last release without withdrawals left waiting can be withdrawn. [9, 10]
-- That an allowed route is accepted over HTTP, that the samples for 2027 can be climbed, that no route is climbed before its nightfall, and that every entered route gets its report despite crashes and a failing disk. [6]
-
-A route takes about 0.1 s to climb. The slowest that was found, with the whole kit in one cluster, takes under 4 s. A forerun takes about 10 ms, and the slowest about 1 s. With six setters forerunning such a cluster at once, the server takes about 50 MB. Four foreruns are made at a time, at most three of them for one setter, and other requests for one wait their turn. A repeat under an idempotency key isn't climbed again.
+**Privacy and accounts** [7, 16]
+- It's proved that nothing that's done for one setter changes another's routes, foreruns, reports or standings. When you read one route, or its report, replays, picture or foreruns, what's found or refused doesn't depend on any rival's routes, reports or foreruns.
+- It's only tested that sign-in keeps setters apart, that the list of routes and the writes tell a rival nothing, and that the standings tell only what this page says. That a wrong password deletes no account is only tested too. Nothing checks whether the time that a reply takes gives anything away.
